@@ -3,10 +3,21 @@
 #include <stdlib.h>
 #include <string.h>
 
+struct entry {
+  long long number;
+  struct helper_clue clue;
+  struct entry *next;
+};
+
 struct helper {
   size_t size;
   char **names;
+  struct entry *clues;
+  bool *ruled_out; /* A row for each thing, and a column for each thing. */
+  bool changed;
 };
+
+static void start_over(struct helper *helper);
 
 static void *allocate(size_t count, size_t item_size) {
   void *memory = calloc(count ? count : 1, item_size);
@@ -44,11 +55,19 @@ struct helper *helper_new(const char *const *names, size_t size, struct helper_e
   for (size_t i = 0; i < thing_count(helper); i++) {
     helper->names[i] = strcpy(allocate(strlen(names[i]) + 1, 1), names[i]);
   }
+  helper->ruled_out = allocate(thing_count(helper), thing_count(helper) * sizeof(bool));
+  start_over(helper);
   return helper;
 }
 
 void helper_free(struct helper *helper) {
   for (size_t i = 0; i < thing_count(helper); i++) free(helper->names[i]);
+  while (helper->clues) {
+    struct entry *entry = helper->clues;
+    helper->clues = entry->next;
+    free(entry);
+  }
+  free(helper->ruled_out);
   free(helper->names);
   free(helper);
 }
@@ -140,4 +159,130 @@ bool helper_check(const struct helper *helper, const char *text, struct helper_c
 
   *clue = (struct helper_clue){form, things[0], things[1], things[2]};
   return true;
+}
+
+/* ---- The grid ---- */
+
+static size_t first_of(const struct helper *helper, size_t kind) { return kind * helper->size; }
+
+bool helper_is_ruled_out(const struct helper *helper, size_t a, size_t b) {
+  if (kind_of(helper, a) == kind_of(helper, b)) return a != b;
+  return helper->ruled_out[a * thing_count(helper) + b];
+}
+
+static void rule_out(struct helper *helper, size_t a, size_t b) {
+  if (kind_of(helper, a) == kind_of(helper, b) || helper_is_ruled_out(helper, a, b)) return;
+  helper->ruled_out[a * thing_count(helper) + b] = true;
+  helper->ruled_out[b * thing_count(helper) + a] = true;
+  helper->changed = true;
+}
+
+/* Leaves a with no choice but b or c, which are of one kind and may be the same. */
+static void rule_out_others(struct helper *helper, size_t a, size_t b, size_t c) {
+  size_t first = first_of(helper, kind_of(helper, b));
+  for (size_t other = first; other < first + helper->size; other++) {
+    if (other != b && other != c) rule_out(helper, a, other);
+  }
+}
+
+static bool has_no_other_choice(const struct helper *helper, size_t a, size_t b) {
+  size_t first = first_of(helper, kind_of(helper, b));
+  for (size_t other = first; other < first + helper->size; other++) {
+    if (other != b && !helper_is_ruled_out(helper, a, other)) return false;
+  }
+  return true;
+}
+
+/* Two things that are paired have no other partners, and what one can't have, nor can the other. */
+static void pair_up(struct helper *helper, size_t a, size_t b) {
+  rule_out_others(helper, a, b, b);
+  rule_out_others(helper, b, a, a);
+  size_t third_kind = HELPER_PEOPLE + HELPER_PETS + HELPER_HOUSES - kind_of(helper, a) - kind_of(helper, b);
+  size_t first = first_of(helper, third_kind);
+  for (size_t c = first; c < first + helper->size; c++) {
+    if (helper_is_ruled_out(helper, a, c)) rule_out(helper, b, c);
+    if (helper_is_ruled_out(helper, b, c)) rule_out(helper, a, c);
+  }
+}
+
+/* Rules a out of each house from which b can't be within `reach` doors, looking in
+ * the directions that are allowed. */
+static void keep_in_reach(struct helper *helper, size_t a, size_t b, size_t reach, bool leftward,
+                          bool rightward) {
+  size_t first = first_of(helper, HELPER_HOUSES);
+  for (size_t at = 0; at < helper->size; at++) {
+    bool is_possible = false;
+    for (size_t doors = 1; doors <= reach; doors++) {
+      if (leftward && doors <= at) is_possible |= !helper_is_ruled_out(helper, b, first + at - doors);
+      if (rightward && at + doors < helper->size) {
+        is_possible |= !helper_is_ruled_out(helper, b, first + at + doors);
+      }
+    }
+    if (!is_possible) rule_out(helper, a, first + at);
+  }
+}
+
+static void apply_clue(struct helper *helper, struct helper_clue clue) {
+  size_t a = clue.a, b = clue.b, c = clue.c;
+  switch (clue.form) {
+    case HELPER_WITH:
+      pair_up(helper, a, b);
+      break;
+    case HELPER_NOT_WITH:
+      rule_out(helper, a, b);
+      break;
+    case HELPER_EITHER:
+      if (kind_of(helper, b) == kind_of(helper, c)) rule_out_others(helper, a, b, c);
+      if (helper_is_ruled_out(helper, a, b)) pair_up(helper, a, c);
+      if (helper_is_ruled_out(helper, a, c)) pair_up(helper, a, b);
+      break;
+    case HELPER_NEXT_TO:
+      rule_out(helper, a, b);
+      keep_in_reach(helper, a, b, 1, true, true);
+      keep_in_reach(helper, b, a, 1, true, true);
+      break;
+    case HELPER_LEFT_OF:
+      rule_out(helper, a, b);
+      keep_in_reach(helper, a, b, helper->size, false, true);
+      keep_in_reach(helper, b, a, helper->size, true, false);
+      break;
+  }
+}
+
+static void sweep_until_settled(struct helper *helper) {
+  do {
+    helper->changed = false;
+    for (struct entry *entry = helper->clues; entry; entry = entry->next) apply_clue(helper, entry->clue);
+    for (size_t a = 0; a < thing_count(helper); a++) {
+      for (size_t b = 0; b < thing_count(helper); b++) {
+        if (kind_of(helper, a) != kind_of(helper, b) && has_no_other_choice(helper, a, b)) {
+          pair_up(helper, a, b);
+        }
+      }
+    }
+  } while (helper->changed);
+}
+
+static void start_over(struct helper *helper) {
+  memset(helper->ruled_out, 0, thing_count(helper) * thing_count(helper) * sizeof(bool));
+  sweep_until_settled(helper);
+}
+
+void helper_add(struct helper *helper, long long number, struct helper_clue clue) {
+  struct entry *entry = allocate(1, sizeof *entry);
+  *entry = (struct entry){number, clue, helper->clues};
+  helper->clues = entry;
+  sweep_until_settled(helper);
+}
+
+bool helper_remove(struct helper *helper, long long number) {
+  for (struct entry **link = &helper->clues; *link; link = &(*link)->next) {
+    struct entry *entry = *link;
+    if (entry->number != number) continue;
+    *link = entry->next;
+    free(entry);
+    start_over(helper);
+    return true;
+  }
+  return false;
 }

@@ -41,4 +41,13 @@ size_t helper_size(const struct helper *helper);
 bool helper_check(const struct helper *helper, const char *text, struct helper_clue *clue,
                   struct helper_error *error);
 
+/* Adds a clue that helper_check gave, under a number that no other clue has. */
+void helper_add(struct helper *helper, long long number, struct helper_clue clue);
+
+/* Removes a clue, or returns false if none has that number. The grid doesn't say why a pairing was
+ * ruled out, so this wipes it and starts over from the clues that are left. */
+bool helper_remove(struct helper *helper, long long number);
+
+bool helper_is_ruled_out(const struct helper *helper, size_t a, size_t b);
+
 #endif

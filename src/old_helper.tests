@@ -1,5 +1,5 @@
 // These tests call the real C code.
-import ./samples { names, ann, ben, cy, dog, owl, red, blue }
+import ./samples { names, ann, ben, cy, dog, cat, owl, red, green, blue }
 
 fn refusal(text: Str) -> Text {
   helper = Helper.open(names)
@@ -47,4 +47,32 @@ test "names that can't be told apart are refused" {
 
   expect Helper.open(["Sam", "dog\0", "red"]) fails glue.LibraryError { .. }
   expect Helper.open(["Sam", "dog"]) fails glue.LibraryError { .. }
+}
+
+fn ruled_out_by(clues: [Clue]) -> List<(Thing, Thing)> {
+  var helper = Helper.open(names)
+  for number, clue in clues { helper.add(number, clue) }
+  helper.ruled_out()
+}
+
+test "each form of clue rules out its pairings" {
+  expect ruled_out_by([]) == []
+  expect ruled_out_by([:apart(red, ann)]) == [(ann, red)]
+  expect ruled_out_by([:together(ann, dog)]) == [(ann, cat), (ann, owl), (ben, dog), (cy, dog)]
+  expect ruled_out_by([:either(ann, dog, owl)]) == [(ann, cat)]
+  expect ruled_out_by([:left_of(ann, dog)]) == [(ann, dog), (ann, blue), (dog, red)]
+  expect ruled_out_by([:next_to(ann, green)]) == [(ann, green)]
+}
+
+test "what a person can't have, nor can their pet" {
+  expect ruled_out_by([:apart(dog, red), :together(ann, dog)]).has((ann, red))
+}
+
+test "a withdrawal starts over from the other clues" {
+  var helper = Helper.open(names)
+  helper.add(1, :apart(ann, dog))
+  helper.add(2, :apart(ann, cat))
+  expect helper.ruled_out().has((ben, owl))
+  helper.withdraw(1)
+  expect helper.ruled_out() == [(ann, cat)]
 }
