@@ -1,9 +1,13 @@
-// The words that the whole program shares: the things in a puzzle, and clues about them.
+// The words that the whole program shares: a puzzle's things, and clues and marks about them.
 
 pub type Kind = person | pet | house
 
 // A person, a pet or a house, by its position among its kind. Houses count from the left.
 pub data Thing { kind: Kind, index: Size }
+
+pub fn things(kind: Kind, size: Size) -> List<Thing> {
+  List.filled_by(size, index => Thing { kind, index })
+}
 
 // Two things are "with" each other if they share a house. A house is with whatever lives in it.
 pub type Clue =
@@ -12,3 +16,20 @@ pub type Clue =
   | either(Thing, Thing, Thing)  // The first is with at least one of the other two.
   | next_to(Thing, Thing)
   | left_of(Thing, Thing)  // The first is anywhere to the left of the second.
+
+// A tick says that two things are with each other, and a cross rules that out. Make one with `tick`
+// or `cross`, which put a person before a pet and a pet before a house, so that each cell of the
+// grid has only one spelling.
+pub data Mark { first: Thing, second: Thing, is_tick: Bool }
+
+pub fn tick(a: Thing, b: Thing) -> Mark {
+  if Int(a.kind) < Int(b.kind) {
+    Mark { first: a, second: b, is_tick: true }
+  } else {
+    Mark { first: b, second: a, is_tick: true }
+  }
+}
+
+pub fn cross(a: Thing, b: Thing) -> Mark { tick(a, b).opposite() }
+
+pub fn Mark.opposite(self) -> Mark { Mark { ..self, is_tick: not @is_tick } }
