@@ -1,0 +1,47 @@
+// Marks in the order that they were made, each with the rule that made it. A rule can only use
+// marks that came before, so two marks can never be each other's reason.
+import ./marks { Mark }
+import ./rules { Rule }
+
+pub type Trail { pub readonly steps: List<Rule>, pub readonly places: Map<Mark, Size> }
+  // `places` says which step made each mark.
+  claim every mark, at in @places { at < @steps.size and @steps[at].gives == mark }
+  claim every at, step in @steps { @places.get(step.gives) == at }
+
+  // No reasoning is circular.
+  claim every at, step in @steps {
+    every need in step.needs { @places.get(need) is some(earlier) and earlier < at }
+  }
+
+pub fn Trail.new() -> Trail { Trail { steps: [], places: Map() } }
+
+pub fn Trail.has(self, mark: Mark) -> Bool { @places.has(mark) }
+
+pub spec fn Trail.obeys(self, rule: Rule) -> Bool {
+  if every need in rule.needs { @places.has(need) } { @places.has(rule.gives) } else { true }
+}
+
+// Takes the step if it has all that it needs and gives a new mark, and says whether it did.
+pub fn Trail.apply(edit self, rule: Rule) -> Bool {
+  if @has(rule.gives) or not rule.needs.all(need => @has(need)) { return false }
+  @places[rule.gives] = @steps.size
+  @steps.push(rule)
+  true
+}
+
+// Applies the rules until none has anything to add.
+pub fn Trail.settle(edit self, rules: [Rule]) {
+  claim every rule in rules { @obeys(rule) }
+  claim every step in @steps { (old @steps).has(step) or rules.has(step) }
+
+  loop {
+    var has_grown = false
+    for at, rule in rules {
+      invariant has_grown or every done in rules[..at] { @obeys(done) }
+
+      if @apply(rule) { has_grown = true }
+    }
+
+    if not has_grown { return }
+  }
+}
