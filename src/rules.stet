@@ -10,32 +10,47 @@ pub type Basis =
 
 pub data Rule { basis: Basis, needs: List<Mark>, gives: Mark }
 
-// The rules that hold in any puzzle with `size` things of each kind.
+// The rules that hold in any puzzle with `size` things of each kind. The simplest come first, so
+// that they're the ones that get recorded as reasons.
 pub fn of_grid(size: Size) -> List<Rule> {
-  var rules = List<Rule>()
-  for kind in Kind.all {
-    for other_kind in Kind.all {
-      if kind == other_kind { continue }
-      for a in things(kind, size) {
-        for b in things(other_kind, size) { rules.append(of_pair(size, a, b)) }
-      }
-    }
-  }
+  claim every rule in result { rule.basis is not :clue(_) }
 
+  pairs = all_pairs(size)
+  var rules = List<Rule>()
+  for (a, b) in pairs { rules.append(taken(size, a, b)) }
+  for (a, b) in pairs { rules.push(last_left(size, a, b)) }
+  for (a, b) in pairs { rules.append(linked(size, a, b)) }
   rules
 }
 
-// The rules about `a` being with `b`, from a's side.
-fn of_pair(size: Size, a: Thing, b: Thing) -> List<Rule> {
-  rivals = things(b.kind, size).filter(rival => rival != b)
-  var rules: List<Rule> = [
-    Rule { basis: :last_left, needs: rivals.map(rival => cross(a, rival)), gives: tick(a, b) },
-  ]
-
-  for rival in rivals {
-    rules.push(Rule { basis: :taken, needs: [tick(a, b)], gives: cross(a, rival) })
+// Each cell of the grid comes twice, once for its row and once for its column.
+fn all_pairs(size: Size) -> List<(Thing, Thing)> {
+  everything = Kind.all.flat_map(kind => things(kind, size))
+  var pairs = List<(Thing, Thing)>()
+  for a in everything {
+    for b in everything {
+      if a.kind != b.kind { pairs.push((a, b)) }
+    }
   }
 
+  pairs
+}
+
+fn rivals(size: Size, thing: Thing) -> List<Thing> {
+  things(thing.kind, size).filter(rival => rival != thing)
+}
+
+fn taken(size: Size, a: Thing, b: Thing) -> List<Rule> {
+  rivals(size, b).map(rival => Rule { basis: :taken, needs: [tick(a, b)], gives: cross(a, rival) })
+}
+
+fn last_left(size: Size, a: Thing, b: Thing) -> Rule {
+  needs = rivals(size, b).map(rival => cross(a, rival))
+  Rule { basis: :last_left, needs, gives: tick(a, b) }
+}
+
+fn linked(size: Size, a: Thing, b: Thing) -> List<Rule> {
+  var rules = List<Rule>()
   for c in things(third_kind(a.kind, b.kind), size) {
     rules.push(Rule { basis: :linked, needs: [tick(a, b), tick(b, c)], gives: tick(a, c) })
     rules.push(Rule { basis: :linked, needs: [tick(a, b), cross(b, c)], gives: cross(a, c) })
@@ -52,6 +67,8 @@ table third_kind(a: Kind, b: Kind) -> Kind {
 
 // The rules that a clue adds.
 pub fn of_clue(size: Size, number: Int, clue: Clue) -> List<Rule> {
+  claim every rule in result { rule.basis == :clue(number) }
+
   basis = Basis.clue(number)
   match clue {
     :together(a, b) => [Rule { basis, needs: [], gives: tick(a, b) }]
