@@ -1,0 +1,33 @@
+import ./model { all_clues }
+import ./old_helper { Helper }
+import ./samples { ann, ben, blue, cat, dog, owl, red }
+
+fn sample_names() -> Names {
+  Names { people: samples.names[..3], pets: samples.names[3..6], houses: samples.names[6..] }
+}
+
+test "the checker reads back every clue as it's printed" {
+  helper = Helper.open(samples.names)
+  for clue in all_clues(3) { expect helper.check(sample_names().clue(clue)) == clue }
+}
+
+test "marks are listed by row, with the ticks first" {
+  marks = [cross(ann, owl), cross(red, ann), tick(ben, blue), cross(ann, dog)]
+  expect sample_names().list(marks)
+    == ["Ben is in blue", "Ann is not with dog, owl", "Ann is not in red"]
+}
+
+test "the grid shows ticks, crosses, blanks and clashes" {
+  marks = Set.of([tick(ann, cat), cross(ben, red), tick(owl, blue), cross(owl, blue)])
+  expect sample_names().grid(marks) == """
+         red  green  blue  |  dog  cat  owl
+    Ann  .    .      .     |  .    O    .
+    Ben  x    .      .     |  .    .    .
+    Cy   .    .      .     |  .    .    .
+
+    dog  .    .      .
+    cat  .    .      .
+    owl  .    .      !
+
+    """
+}
