@@ -1,46 +1,73 @@
-// program [FILE]
+// clues [FILE...]
 //
-// Reads the named file, or standard input if there's none, and copies it to standard output.
+// Reads a puzzle and commands from the files, and answers each line as it comes.
 import cli
 import io
 import system
+import ./script { Script }
 
-// Reads a file, and writes the result.
-data Options { file: cli.File? }
+// Helps to write and solve logic puzzles about people, pets and houses.
+//
+// It reads these lines from each FILE in turn, or from standard input for - or no FILE:
+//   people NAME...     the three lists come first, and have the same length
+//   pets NAME...
+//   houses NAME...     from left to right
+//   add CLUE           A is with B, A is not with B, A is with B or C,
+//                      A is next to B, or A is left of B
+//   withdraw NUMBER    take a clue back, with all that relied on it
+//   clues              list the clues
+//   grid               draw all that the clues give
+data Options { files: List<cli.FileOrDash> }
 
-Options is cli.Cli { file as "FILE" }
+Options is cli.Cli { files as "FILE" }
 
-// The ways that a run can fail. Each one holds the message for the user.
-type Failure = read_failed(Text) | write_failed(Text)
-
-// This keeps the whole input in memory. If it may be large, use the reader's `each_line` instead.
-fn read_input(file: cli.File?) -> List<u8> {
-  reader = if file is some(named) { io.reader(named.path()) } else { io.stdin() }
-  reader.read_all()
+table Outcome  | exit_code: u8 {
+  done         | 0
+  line_refused | 1
+  input_failed | 2
+  output_lost  | 3
+  grids_differ | 4
 }
 
-// If you add commands that change saved data, have them all save through one function, and check
-// your rules about that data there (`stet doc PROVE-MORE.change`).
-fn run(options: Options) {
-  input = read_input(options.file) catch e { fail Failure.read_failed("{e}") }
-  io.with_stdout(printer => printer(input)) catch e {
-    fail Failure.write_failed("the output is incomplete: {e.text()}")
-  }
+type OutputLost { cause: io.Error }
+
+// Carries on after a line that's refused, and returns how many were.
+fn run_file(edit script: Script, path: Path?, label: Str) -> Int {
+  var line_number = 0, refused = 0
+  io.reader_or_stdin(path).each_line(line => {
+    line_number += 1
+    reply = script.run(line) catch refusal {
+      refused += 1
+      Log.line(system.unquoted_line("clues: {label}:{line_number}: {refusal.message}"))
+      return
+    }
+
+    io.write_stdout(reply.map(text => "{text}\n").join("")) catch cause {
+      fail OutputLost { cause }
+    }
+  })
+
+  refused
 }
 
-// Prints the message on standard error, with any control characters escaped, and returns the code.
-fn report_error(exit_code: u8, message: Str) -> u8 {
-  io.report(exit_code, "program: {system.unquoted_line(message)}")
+fn run(options: Options) -> Outcome {
+  var script = Script.new(), refused = 0
+  if options.files.is_empty() { refused += run_file(edit script, none, "-") }
+  for file in options.files { refused += run_file(edit script, file.path(), file.text()) }
+
+  if script.session is some(session) and session.have_grids_differed { return :grids_differ }
+  if refused > 0 { :line_refused } else { :done }
 }
 
 fn main() -> u8 {
-  options = cli.read<Options>("program") catch e { return cli.report(e) }
-  run(options) catch failure {
+  options = cli.read<Options>("clues") catch e { return cli.report(e) }
+  outcome = run(options) catch failure {
     return match failure {
-      :read_failed(message) => report_error(2, message)
-      :write_failed(message) => report_error(3, message)
+      io.Error(cause) => io.report(Outcome.input_failed.exit_code, "clues: {cause}")
+      OutputLost(lost) =>
+        io.report(Outcome.output_lost.exit_code, "clues: output was lost: {lost.cause}")
     }
   }
 
-  0
+  outcome.exit_code
 }

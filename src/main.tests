@@ -1,68 +1,49 @@
-// These tests run the real main on a simulated machine. Add your spec's examples here.
-import server/scenarios { CommandResult, check_concurrent, run_command, start_command }
+// These tests run the real main on a simulated machine.
+import server/scenarios { CommandResult, run_command }
 
-// Runs a test's commands on a machine that starts with these files.
+const names = "people Ann Ben\npets dog cat\nhouses red blue\n"
+
 fn with_tool(scene: fn()) {
-  scenarios.run(main, autostart: false, files: [("in", "a\nb\n")], scene)
+  scenarios.run(main, autostart: false, files: [("names", names)], scene)
 }
 
-// Commands that may run at the same time on the same files. List every command that writes, and one
-// that reads. The test pauses one command at each of its file operations in turn, and runs the
-// other meanwhile. If two runs never share a file, delete this table and its test.
-table Concurrent | arguments: Str {
-  read           | "in"
-}
-
-test "two commands at once act as if one ran after the other" (
-  first: Concurrent,
-  second: Concurrent,
-) with scenarios {
-  // `busy` lists the messages with which a command refuses to run beside another on purpose.
-  with_tool(() => check_concurrent(first.arguments, second.arguments, busy: ["it's busy"]))
-}
-
-// A test like this one suits a command that writes files. It tries a kill, a power loss and a
-// failing disk at each of the command's file operations, and then runs the command again. `reads`
-// are commands that print the state. Without them, it compares the files.
-//
-//   test "whatever fails, the state is the old one or the new one" with scenarios {
-//     with_tool(() => check_all_or_nothing("append in c", reads: ["show c"]))
-//   }
-
-// The generated input uses only a few words, so that the same word often appears more than once.
-table Word | text: Str {
-  a        | "a"
-  b        | "b"
-  blank    | ""
-}
-
-// Replace this with a model of your spec: work out the answer in a slow and obvious way, and
-// compare the whole output.
-test "matches a simple model" (words: List<Word>, ends_with_newline: Bool) with scenarios {
-  var input = words.map(word => word.text).join("\n")
-  if ends_with_newline { input += "\n" }
-  expected = input  // Compute this from `words`, as the spec describes.
+test "files are read in turn, and - is standard input" with scenarios {
   with_tool(() => {
-    expect run_command("", input: input) == CommandResult { stdout: expected }
+    result = run_command("names -", input: "# A comment.\n\n add\tAnn  is in red\r\ngrid")
+    expect result == CommandResult {
+      stdout: """
+        Added clue 1: Ann is in red
+          + Ann is in red
+          + Ben is in blue
+          + Ann is not in blue
+          + Ben is not in red
+             red  blue  |  dog  cat
+        Ann  O    x     |  .    .
+        Ben  x    O     |  .    .
+
+        dog  .    .
+        cat  .    .
+        The old helper agrees.
+
+        """,
+    }
   })
 }
 
-// Write one line for each case. Keep long output in a file:
-// `const expected: [u8] = embed "../test/a.out"`.
-test "the spec's examples, and each exit code" with scenarios {
+test "a refused line is reported, and the rest still run" with scenarios {
   with_tool(() => {
-    expect run_command("in") == CommandResult { stdout: "a\nb\n" }
-    expect run_command("x")
-      == CommandResult { exit_code: 2, stderr: "program: \"x\": no such file or folder\n" }
-    expect run_command("--help").stdout.contains("usage")
+    expect run_command("", input: "{names}add Ann is with fox\nwithdraw x\nclues")
+      == CommandResult {
+        exit_code: 1,
+        stdout: "There are no clues.\n",
+        stderr: "clues: -:4: nothing is named fox\nclues: -:5: withdraw takes the number of a clue\n",
+      }
   })
 }
 
-// To choose another code, print with `io.write_stdout`.
-test "a reader that goes away ends the tool with 141" with scenarios {
+test "a file that can't be read ends the run" with scenarios {
   with_tool(() => {
-    process = start_command("in")
-    process.close_output()
-    expect process.wait_for_exit(1m) == 141
+    expect run_command("x names")
+      == CommandResult { exit_code: 2, stderr: "clues: \"x\": no such file or folder\n" }
   })
 }

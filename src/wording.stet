@@ -56,7 +56,7 @@ table symbol(has_tick: Bool, has_cross: Bool) -> Str {
 }
 
 // Draws the usual staircase: people against houses and pets, and below that, pets against houses.
-pub fn Names.grid(self, marks: Set<Mark>) -> Text {
+pub fn Names.grid(self, marks: Set<Mark>) -> List<Text> {
   size = @people.size
   houses = things(:house, size)
   pets = things(:pet, size)
@@ -70,7 +70,7 @@ pub fn Names.grid(self, marks: Set<Mark>) -> Text {
     rows.push(table_row(@name(pet), cells(marks, pet, houses), []))
   }
 
-  unicode.format_table(rows, [])
+  unicode.format_table(rows, []).lines().map(line => "{line}")
 }
 
 fn cells(marks: Set<Mark>, row: Thing, columns: [Thing]) -> List<Text> {

@@ -19,7 +19,7 @@ test "marks are listed by row, with the ticks first" {
 
 test "the grid shows ticks, crosses, blanks and clashes" {
   marks = Set.of([tick(ann, cat), cross(ben, red), tick(owl, blue), cross(owl, blue)])
-  expect sample_names().grid(marks) == """
+  expect sample_names().grid(marks).join("\n") == """
          red  green  blue  |  dog  cat  owl
     Ann  .    .      .     |  .    O    .
     Ben  x    .      .     |  .    .    .
@@ -28,6 +28,5 @@ test "the grid shows ticks, crosses, blanks and clashes" {
     dog  .    .      .
     cat  .    .      .
     owl  .    .      !
-
     """
 }
