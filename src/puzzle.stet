@@ -28,6 +28,10 @@ pub fn Puzzle.new(size: Size) -> Puzzle {
   Puzzle { size, clues: Map(), grid: Store.new(rules.of_grid(size)) }
 }
 
+// Whether some cell has both a tick and a cross. The grid goes on following its rules even then, so
+// that it still depends on nothing but the clues.
+pub fn Puzzle.has_clash(self) -> Bool { @grid.trail.clash() is not none }
+
 pub fn Puzzle.add(edit self, number: Int, clue: Clue) {
   require not @clues.has(number)
 

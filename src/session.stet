@@ -1,4 +1,5 @@
 // The commands on one puzzle. Every change goes to both the new grid and the old helper.
+import ./conflict
 import ./marks { Clue, Mark, cross }
 import ./old_helper { Helper }
 import ./puzzle { Puzzle }
@@ -72,14 +73,22 @@ fn Session.labeled(self, label: Str, marks: [Mark]) -> List<Text> {
 fn Session.report_change(edit self, survivors: [Mark]) -> List<Text> {
   differences = @differences()
   if not differences.is_empty() { @have_grids_differed = true }
-  @grid_changes(survivors) + differences
+
+  // Almost anything follows from a contradiction, so changes aren't listed until it's gone.
+  lines = if @puzzle.has_clash() { @contradiction() } else { @grid_changes(survivors) }
+  lines + differences
+}
+
+fn Session.contradiction(self) -> List<Text> {
+  var lines: List<Text> = ["Contradiction! These clues can't all be true:"]
+  lines + conflict.behind_clash(@puzzle).map(number => "  {@numbered(number)}")
 }
 
 fn Session.grid_changes(edit self, survivors: [Mark]) -> List<Text> {
   before = replace(edit @reported, @puzzle.grid.marks())
   lines = @labeled("+", @reported.difference(before).keys())
     + @labeled("-", before.difference(@reported).keys())
-    + @labeled("=", survivors)
+    + @labeled("=", survivors.filter(mark => before.has(mark)))
 
   if lines.is_empty() { ["  The grid is unchanged."] } else { lines }
 }
@@ -98,7 +107,8 @@ fn Session.list_clues(self) -> List<Text> {
 }
 
 fn Session.draw_grid(self) -> List<Text> {
-  drawing = @names.grid(@puzzle.grid.marks())
+  var drawing = @names.grid(@puzzle.grid.marks())
+  if @puzzle.has_clash() { drawing += @contradiction() }
   differences = @differences()
   if differences.is_empty() { drawing + ["The old helper agrees."] } else { drawing + differences }
 }

@@ -60,3 +60,20 @@ test "a difference from the old helper is reported both ways" {
     """
   expect session.have_grids_differed
 }
+
+test "a contradiction names its clues, and withdrawing one picks up from the last good grid" {
+  var session = session_after(["add Ann is not with dog", "add Cy is not in red"])
+  expect session.say("add Ann is with dog") == """
+    Added clue 3: Ann is with dog
+    Contradiction! These clues can't all be true:
+      clue 1: Ann is not with dog
+      clue 3: Ann is with dog
+    """
+  expect session.say("grid").contains("Contradiction!")
+  expect session.say("withdraw 2").contains("Contradiction!")
+  expect session.say("withdraw 3") == """
+    Withdrew clue 3: Ann is with dog
+      - Cy is not in red
+    """
+  expect not session.have_grids_differed
+}

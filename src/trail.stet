@@ -45,3 +45,25 @@ pub fn Trail.settle(edit self, rules: [Rule]) {
     if not has_grown { return }
   }
 }
+
+// A mark whose opposite is here too. Of those, it's the one that was made first.
+pub fn Trail.clash(self) -> Mark? {
+  claim if result is some(mark) { @has(mark) and @has(mark.opposite()) }
+  claim if result is none {
+    every step in @steps { not @has(step.gives.opposite()) }
+  }
+
+  @steps.first_where(step => @has(step.gives.opposite()))?.gives
+}
+
+// The steps that these marks rely on, in the order that they were taken.
+pub fn Trail.steps_behind(self, marks: [Mark]) -> List<Rule> {
+  var wanted = Set.of(marks), found = List<Rule>()
+  for step in reverse @steps {
+    if not wanted.has(step.gives) { continue }
+    wanted.extend(step.needs)
+    found.push(step)
+  }
+
+  found.reversed()
+}
