@@ -17,6 +17,9 @@ import ./script { Script }
 //   withdraw NUMBER    take a clue back, with all that relied on it
 //   clues              list the clues
 //   grid               draw all that the clues give
+//   hint               put one more mark on the pupil's sheet, and say why
+//   mark MARK          the pupil's own mark: A is with B, or A is not with B
+//   sheet              draw the pupil's sheet
 data Options { files: List<cli.FileOrDash> }
 
 Options is cli.Cli { files as "FILE" }

@@ -1,13 +1,17 @@
-// A puzzle's clues, and the grid that follows from them.
+// A puzzle's clues, the grid that follows from them, and the part of it that the pupil can see.
 import ./marks { Clue, Mark }
-import ./rules
+import ./rules { Rule }
 import ./store { Store }
 
 pub type Puzzle {
   pub readonly size: Size,
   pub readonly clues: Map<Int, Clue>,  // By number, in the order that they were added.
   pub readonly grid: Store,
+  pub readonly sheet: Set<Mark>,  // The pupil's own marks, and the hints so far.
 }
+  // The sheet never keeps a mark that the grid has lost.
+  claim every mark in @sheet { @grid.has(mark) }
+
   // The grid has all the rules of the clues that are here, and none of a clue that isn't.
   claim every rule in rules.of_grid(@size) { @grid.rules.has(rule) }
   claim every number, clue in @clues {
@@ -25,7 +29,7 @@ pub type Puzzle {
 pub fn Puzzle.new(size: Size) -> Puzzle {
   claim result.size == size and result.clues.is_empty()
 
-  Puzzle { size, clues: Map(), grid: Store.new(rules.of_grid(size)) }
+  Puzzle { size, clues: Map(), grid: Store.new(rules.of_grid(size)), sheet: Set() }
 }
 
 // Whether some cell has both a tick and a cross. The grid goes on following its rules even then, so
@@ -51,8 +55,59 @@ pub fn Puzzle.withdraw(edit self, number: Int) -> List<Mark> {
     other == number or @clues.get(other) == (old @clues).get(other)
   }
 
+  // The pupil keeps every mark that's still in the grid.
+  claim every mark: Mark {
+    @sheet.has(mark) == ((old @sheet).has(mark) and @grid.has(mark))
+  }
+
   @clues.retain((kept, _) => kept != number)
-  @grid.withdraw(number)
+  survivors = @grid.withdraw(number)
+  @sheet.retain(mark => @grid.has(mark))
+  survivors
+}
+
+// Puts the pupil's own mark on the sheet, unless it isn't known to be right.
+pub fn Puzzle.write(edit self, mark: Mark) -> Bool {
+  claim result == (@grid.has(mark) and not @has_clash())
+  claim every other: Mark {
+    @sheet.has(other) == ((old @sheet).has(other) or (result and other == mark))
+  }
+
+  if @has_clash() or not @grid.has(mark) { return false }
+  @sheet.add(mark)
+  true
+}
+
+// A step that the pupil can take from the sheet. The grid's recorded reasons won't do, since they
+// may use marks that the pupil hasn't made. A tick is more use than a cross, so it comes first.
+pub fn Puzzle.hint(self) -> Rule? {
+  claim if result is some(step) {
+    @grid.rules.has(step)
+      and not @sheet.has(step.gives)
+      and @grid.has(step.gives)
+      and every need in step.needs { @sheet.has(need) }
+  }
+
+  // There's a hint for as long as the sheet lacks a mark, unless the clues contradict each other.
+  claim if @has_clash() { result is none }
+  claim if result is none and not @has_clash() {
+    every step in @grid.trail.steps { @sheet.has(step.gives) }
+  }
+
+  if @has_clash() { return none }
+
+  // The first of the grid's steps that the sheet lacks needs only marks that the sheet has.
+  spec steps = @grid.trail.steps
+  prove if steps.find_where(step => not @sheet.has(step.gives)) is some(at) {
+    @grid.rules.has(steps[at]) and is_next_step(@sheet, steps[at])
+  }
+
+  @grid.rules.first_where(rule => rule.gives.is_tick and is_next_step(@sheet, rule))
+    else @grid.rules.first_where(rule => is_next_step(@sheet, rule))
+}
+
+fn is_next_step(sheet: Set<Mark>, rule: Rule) -> Bool {
+  not sheet.has(rule.gives) and rule.needs.all(need => sheet.has(need))
 }
 
 // However two puzzles came by their clues, the same clues give the same grid.

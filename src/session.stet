@@ -1,8 +1,9 @@
 // The commands on one puzzle. Every change goes to both the new grid and the old helper.
 import ./conflict
-import ./marks { Clue, Mark, cross }
+import ./marks { Clue, Mark, cross, tick }
 import ./old_helper { Helper }
 import ./puzzle { Puzzle }
+import ./rules { Rule }
 import ./wording { Names }
 
 // A line that can't be carried out.
@@ -33,12 +34,25 @@ pub fn Session.run(edit self, command: Str, rest: Str) -> List<Text> {
     ("withdraw", _) => @withdraw(@clue_number(rest))
     ("clues", "") => @list_clues()
     ("grid", "") => @draw_grid()
-    else => fail Refusal { message: "expected add CLUE, withdraw NUMBER, clues or grid" }
+    ("hint", "") => @give_hint()
+    ("mark", _) => @write(@checked_mark(rest))
+    ("sheet", "") => @names.grid(@puzzle.sheet)
+    else => fail Refusal {
+      message: "expected add CLUE, withdraw NUMBER, mark MARK, hint, sheet, grid or clues",
+    }
   }
 }
 
 fn Session.checked(self, text: Str) -> Clue {
   @helper.check(text) catch e { fail Refusal { message: e.message } }
+}
+
+fn Session.checked_mark(self, text: Str) -> Mark {
+  match @checked(text) {
+    :together(a, b) => tick(a, b)
+    :apart(a, b) => cross(a, b)
+    else => fail Refusal { message: "a mark is A is with B, or A is not with B" }
+  }
 }
 
 fn Session.clue_number(self, text: Str) -> Int {
@@ -57,9 +71,11 @@ fn Session.add(edit self, clue: Clue) -> List<Text> {
 
 fn Session.withdraw(edit self, number: Int) -> List<Text> {
   var lines: List<Text> = ["Withdrew {@numbered(number)}"]
+  sheet_before = @puzzle.sheet
   survivors = @puzzle.withdraw(number)
   @helper.withdraw(number)
-  lines + @report_change(survivors)
+  erased = sheet_before.difference(@puzzle.sheet).keys()
+  lines + @report_change(survivors) + @labeled("Rubbed off the sheet:", erased)
 }
 
 fn Session.numbered(self, number: Int) -> Text {
@@ -111,4 +127,35 @@ fn Session.draw_grid(self) -> List<Text> {
   if @puzzle.has_clash() { drawing += @contradiction() }
   differences = @differences()
   if differences.is_empty() { drawing + ["The old helper agrees."] } else { drawing + differences }
+}
+
+fn Session.give_hint(edit self) -> List<Text> {
+  if @puzzle.has_clash() { return @contradiction() }
+  step = @puzzle.hint() else {
+    cell_count = 3 * @puzzle.size * @puzzle.size
+    if @puzzle.sheet.size == cell_count { return ["The puzzle is solved!"] }
+    return ["No hint: the sheet has every mark that can be deduced."]
+  }
+
+  if not @puzzle.write(step.gives) { panic("a hint is in the grid") }
+  @explained("Hint:", step)
+}
+
+fn Session.explained(self, label: Str, step: Rule) -> List<Text> {
+  reason = match step.basis {
+    :clue(number) => @numbered(number)
+    :taken => "a tick crosses out the rest of its row and column"
+    :last_left => "it's the only choice left"
+    :linked => "things that are together share their ticks and crosses"
+  }
+
+  var lines: List<Text> = ["{label} {@names.mark(step.gives)}", "  reason: {reason}"]
+  lines + @labeled("using:", step.needs)
+}
+
+fn Session.write(edit self, mark: Mark) -> List<Text> {
+  if @puzzle.write(mark) { return ["Marked: {@names.mark(mark)}"] }
+  if @puzzle.has_clash() { return @contradiction() }
+  if @puzzle.grid.has(mark.opposite()) { return ["Not marked: the clues say otherwise."] }
+  ["Not marked: that can't be deduced yet."]
 }

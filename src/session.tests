@@ -77,3 +77,55 @@ test "a contradiction names its clues, and withdrawing one picks up from the las
     """
   expect not session.have_grids_differed
 }
+
+test "hints start from a blank sheet, and build on each other" {
+  var session = session_after(["add Ann is with dog", "add dog is in red"])
+  expect session.say("hint") == "Hint: Ann is with dog\n  reason: clue 1: Ann is with dog"
+  expect session.say("hint") == "Hint: dog is in red\n  reason: clue 2: dog is in red"
+  expect session.say("hint") == """
+    Hint: Ann is in red
+      reason: things that are together share their ticks and crosses
+      using: Ann is with dog
+      using: dog is in red
+    """
+}
+
+test "a hint uses the pupil's own marks, and not the reason in the grid" {
+  var session = session_after(["add Ann is with dog", "mark Ann is not with cat"])
+  expect session.say("mark owl is not with Ann") == "Marked: Ann is not with owl"
+  expect session.say("hint") == """
+    Hint: Ann is with dog
+      reason: it's the only choice left
+      using: Ann is not with cat, owl
+    """
+}
+
+test "a guess or a wrong mark stays off the sheet" {
+  var session = session_after(["add Ann is with dog"])
+  expect session.say("mark Ben is with dog") == "Not marked: the clues say otherwise."
+  expect session.say("mark Ben is with cat") == "Not marked: that can't be deduced yet."
+  expect session.say("mark Ben is left of Ann") fails Refusal { .. }
+  expect session.puzzle.sheet.is_empty()
+}
+
+test "a withdrawal rubs out just the marks that have no reason left" {
+  var session = session_after(["add Ann is with dog", "add Ann is not with cat", "hint", "hint"])
+  expect session.say("withdraw 1").ends_with("cat\n  Rubbed off the sheet: Ann is with dog")
+  expect session.puzzle.sheet == Set.of([cross(ann, cat)])
+  expect session.say("sheet").contains("Ann  .    .      .     |  .    x    .")
+  expect session.say("hint") == "No hint: the sheet has every mark that can be deduced."
+}
+
+test "nothing goes on the sheet during a contradiction" {
+  var session = session_after(["add Ann is with dog", "add Ben is with dog"])
+  expect session.say(each("hint", "mark Ann is with dog")).starts_with("Contradiction!")
+  expect session.puzzle.sheet.is_empty()
+}
+
+test "hints alone solve a puzzle" {
+  var session =
+    session_after(["add Ann is left of Ben", "add Ben is left of owl", "add dog is next to Cy"])
+
+  for _ in 0..27 { expect session.say("hint").starts_with("Hint:") }
+  expect session.say("hint") == "The puzzle is solved!"
+}
