@@ -17,8 +17,9 @@ import ./script { Script }
 //   withdraw NUMBER    take a clue back, with all that relied on it
 //   clues              list the clues
 //   grid               draw all that the clues give
+//   why MARK           trace a mark back to the clues: A is with B, or A is not with B
 //   hint               put one more mark on the pupil's sheet, and say why
-//   mark MARK          the pupil's own mark: A is with B, or A is not with B
+//   mark MARK          put the pupil's own mark on the sheet
 //   sheet              draw the pupil's sheet
 data Options { files: List<cli.FileOrDash> }
 

@@ -34,11 +34,12 @@ pub fn Session.run(edit self, command: Str, rest: Str) -> List<Text> {
     ("withdraw", _) => @withdraw(@clue_number(rest))
     ("clues", "") => @list_clues()
     ("grid", "") => @draw_grid()
+    ("why", _) => @justify(@checked_mark(rest))
     ("hint", "") => @give_hint()
     ("mark", _) => @write(@checked_mark(rest))
     ("sheet", "") => @names.grid(@puzzle.sheet)
     else => fail Refusal {
-      message: "expected add CLUE, withdraw NUMBER, mark MARK, hint, sheet, grid or clues",
+      message: "expected add CLUE, withdraw NUMBER, why MARK, mark MARK, hint, sheet, grid or clues",
     }
   }
 }
@@ -127,6 +128,16 @@ fn Session.draw_grid(self) -> List<Text> {
   if @puzzle.has_clash() { drawing += @contradiction() }
   differences = @differences()
   if differences.is_empty() { drawing + ["The old helper agrees."] } else { drawing + differences }
+}
+
+fn Session.justify(self, mark: Mark) -> List<Text> {
+  if not @puzzle.grid.has(mark) { return ["That isn't in the grid."] }
+  var lines = List<Text>()
+  for at, step in @puzzle.grid.trail.steps_behind([mark]) {
+    lines += @explained("Step {at + 1}:", step)
+  }
+
+  lines
 }
 
 fn Session.give_hint(edit self) -> List<Text> {

@@ -129,3 +129,18 @@ test "hints alone solve a puzzle" {
   for _ in 0..27 { expect session.say("hint").starts_with("Hint:") }
   expect session.say("hint") == "The puzzle is solved!"
 }
+
+test "why follows the recorded reasons, which change when a clue goes" {
+  var session = session_after(["add Ann is with dog", "add Ben is not with dog"])
+  expect session.say("why Ben is not with dog") == """
+    Step 1: Ann is with dog
+      reason: clue 1: Ann is with dog
+    Step 2: Ben is not with dog
+      reason: a tick crosses out the rest of its row and column
+      using: Ann is with dog
+    """
+  _ = session.say("withdraw 1")
+  expect session.say("why Ben is not with dog")
+    == "Step 1: Ben is not with dog\n  reason: clue 2: Ben is not with dog"
+  expect session.say("why Ann is with dog") == "That isn't in the grid."
+}
