@@ -1,4 +1,4 @@
-// clues [FILE...]
+// clues [--quiet] [FILE...]
 //
 // Reads a puzzle and commands from the files, and answers each line as it comes.
 import cli
@@ -21,9 +21,12 @@ import ./script { Script }
 //   hint               put one more mark on the pupil's sheet, and say why
 //   mark MARK          put the pupil's own mark on the sheet
 //   sheet              draw the pupil's sheet
-data Options { files: List<cli.FileOrDash> }
+data Options {
+  files: List<cli.FileOrDash>,
+  quiet: Bool,  // don't list the grid's changes, which give the answer away
+}
 
-Options is cli.Cli { files as "FILE" }
+Options is cli.Cli { files as "FILE", quiet as "-q --quiet" }
 
 table Outcome  | exit_code: u8 {
   done         | 0
@@ -55,7 +58,7 @@ fn run_file(edit script: Script, path: Path?, label: Str) -> Int {
 }
 
 fn run(options: Options) -> Outcome {
-  var script = Script.new(), refused = 0
+  var script = Script.new(options.quiet), refused = 0
   if options.files.is_empty() { refused += run_file(edit script, none, "-") }
   for file in options.files { refused += run_file(edit script, file.path(), file.text()) }
 

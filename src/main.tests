@@ -47,3 +47,17 @@ test "a file that can't be read ends the run" with scenarios {
       == CommandResult { exit_code: 2, stderr: "clues: \"x\": no such file or folder\n" }
   })
 }
+
+test "--quiet hides the deductions, but not a contradiction" with scenarios {
+  with_tool(() => {
+    expect run_command("--quiet names -", input: "add Ann is in red\nadd Ben is in red").stdout
+      == """
+        Added clue 1: Ann is in red
+        Added clue 2: Ben is in red
+        Contradiction! These clues can't all be true:
+          clue 1: Ann is in red
+          clue 2: Ben is in red
+
+        """
+  })
+}

@@ -2,10 +2,10 @@
 import ./session { Refusal, Session }
 import ./wording { Names }
 
-pub type Script { names: Names, pub readonly session: Session? }
+pub type Script { names: Names, is_quiet: Bool, pub readonly session: Session? }
 
-pub fn Script.new() -> Script {
-  Script { names: Names { people: [], pets: [], houses: [] }, session: none }
+pub fn Script.new(is_quiet: Bool = false) -> Script {
+  Script { names: Names { people: [], pets: [], houses: [] }, is_quiet, session: none }
 }
 
 // Returns the lines to print.
@@ -48,5 +48,5 @@ fn Script.set_names(edit self, list: Str, names: [Text]) {
     fail Refusal { message: "there must be as many pets and houses as people" }
   }
 
-  @session = Session.new(@names)
+  @session = Session.new(@names, @is_quiet)
 }

@@ -11,6 +11,7 @@ pub data Refusal { message: Text }
 
 pub type Session {
   names: Names,
+  is_quiet: Bool,  // Whether to leave out the grid's changes, which give the answer away.
   helper: Helper,
   puzzle: Puzzle,
   last_number: Int = 0,  // Numbers are never used again, so that an old one can't name a new clue.
@@ -18,13 +19,13 @@ pub type Session {
   pub readonly have_grids_differed: Bool = false,
 }
 
-pub fn Session.new(take names: Names) -> Session {
+pub fn Session.new(take names: Names, is_quiet: Bool = false) -> Session {
   helper = Helper.open(names.people + names.pets + names.houses) catch e {
     fail Refusal { message: e.message }
   }
 
   puzzle = Puzzle.new(names.people.size)
-  Session { names, helper, reported: puzzle.grid.marks(), puzzle }
+  Session { names, is_quiet, helper, reported: puzzle.grid.marks(), puzzle }
 }
 
 // Carries out a command, and returns the lines to print.
@@ -102,6 +103,8 @@ fn Session.contradiction(self) -> List<Text> {
 }
 
 fn Session.grid_changes(edit self, survivors: [Mark]) -> List<Text> {
+  if @is_quiet { return [] }
+
   before = replace(edit @reported, @puzzle.grid.marks())
   lines = @labeled("+", @reported.difference(before).keys())
     + @labeled("-", before.difference(@reported).keys())
