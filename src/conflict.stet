@@ -1,5 +1,6 @@
 // Finds the clues behind a contradiction.
 import ./puzzle { Puzzle }
+import ./search
 
 // The numbers of some clues that lead to a clash, but wouldn't if any one were left out.
 pub fn behind_clash(puzzle: Puzzle) -> List<Int> {
@@ -13,9 +14,19 @@ pub fn behind_clash(puzzle: Puzzle) -> List<Int> {
   if not suspects.has_clash() { panic("the reasons for a clash lead to it again") }
 
   // The recorded reasons may have gone the long way round, through clues that weren't needed.
+  without_spare_clues(suspects, (edit trial) => trial.has_clash())
+}
+
+// The numbers of some clues that have no answer, but would if any one were left out. The puzzle has
+// to have no answer.
+pub fn behind_dead_end(puzzle: Puzzle) -> List<Int> {
+  without_spare_clues(puzzle, (edit trial) => search.count_answers(edit trial, 1) == 0)
+}
+
+fn without_spare_clues(take suspects: Puzzle, is_impossible: fn(edit Puzzle) -> Bool) -> List<Int> {
   for MapEntry { key: number, value: clue } in suspects.clues.entry_list() {
     _ = suspects.withdraw(number)
-    if not suspects.has_clash() { suspects.add(number, clue) }
+    if not is_impossible(edit suspects) { suspects.add(number, clue) }
   }
 
   suspects.clues.keys()

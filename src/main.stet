@@ -17,6 +17,7 @@ import ./script { Script }
 //   withdraw NUMBER    take a clue back, with all that relied on it
 //   clues              list the clues
 //   grid               draw all that the clues give
+//   check              search for answers, which finds any hidden contradiction
 //   why MARK           trace a mark back to the clues: A is with B, or A is not with B
 //   hint               put one more mark on the pupil's sheet, and say why
 //   mark MARK          put the pupil's own mark on the sheet

@@ -4,6 +4,7 @@ import ./marks { Clue, Mark, cross, tick }
 import ./old_helper { Helper }
 import ./puzzle { Puzzle }
 import ./rules { Rule }
+import ./search
 import ./wording { Names }
 
 // A line that can't be carried out.
@@ -35,12 +36,13 @@ pub fn Session.run(edit self, command: Str, rest: Str) -> List<Text> {
     ("withdraw", _) => @withdraw(@clue_number(rest))
     ("clues", "") => @list_clues()
     ("grid", "") => @draw_grid()
+    ("check", "") => @check_answers()
     ("why", _) => @justify(@checked_mark(rest))
     ("hint", "") => @give_hint()
     ("mark", _) => @write(@checked_mark(rest))
     ("sheet", "") => @names.grid(@puzzle.sheet)
     else => fail Refusal {
-      message: "expected add CLUE, withdraw NUMBER, why MARK, mark MARK, hint, sheet, grid or clues",
+      message: "expected add CLUE, withdraw NUMBER, why MARK, mark MARK, hint, sheet, grid, clues or check",
     }
   }
 }
@@ -97,9 +99,11 @@ fn Session.report_change(edit self, survivors: [Mark]) -> List<Text> {
   lines + differences
 }
 
-fn Session.contradiction(self) -> List<Text> {
+fn Session.contradiction(self) -> List<Text> { @blame(conflict.behind_clash(@puzzle)) }
+
+fn Session.blame(self, numbers: [Int]) -> List<Text> {
   var lines: List<Text> = ["Contradiction! These clues can't all be true:"]
-  lines + conflict.behind_clash(@puzzle).map(number => "  {@numbered(number)}")
+  lines + numbers.map(number => "  {@numbered(number)}")
 }
 
 fn Session.grid_changes(edit self, survivors: [Mark]) -> List<Text> {
@@ -131,6 +135,16 @@ fn Session.draw_grid(self) -> List<Text> {
   if @puzzle.has_clash() { drawing += @contradiction() }
   differences = @differences()
   if differences.is_empty() { drawing + ["The old helper agrees."] } else { drawing + differences }
+}
+
+fn Session.check_answers(self) -> List<Text> {
+  if @puzzle.has_clash() { return @contradiction() }
+  var trial = copy @puzzle
+  match search.count_answers(edit trial, 2) {
+    0 => @blame(conflict.behind_dead_end(trial))
+    1 => ["The clues have exactly one answer."]
+    else => ["The clues have more than one answer."]
+  }
 }
 
 fn Session.justify(self, mark: Mark) -> List<Text> {

@@ -144,3 +144,27 @@ test "why follows the recorded reasons, which change when a clue goes" {
     == "Step 1: Ben is not with dog\n  reason: clue 2: Ben is not with dog"
   expect session.say("why Ann is with dog") == "That isn't in the grid."
 }
+
+test "check counts the answers" {
+  var session = session_after(["add Ann is left of Ben", "add Ben is left of owl"])
+  expect session.say("check") == "The clues have more than one answer."
+  _ = session.say("add dog is next to Cy")
+  expect session.say("check") == "The clues have exactly one answer."
+}
+
+test "check finds a contradiction that no single step shows" {
+  var session = session_after([
+    "add Ann is next to Ben",
+    "add Ann is not with dog",
+    "add Ben is next to Cy",
+    "add Cy is next to Ann",
+  ])
+
+  expect not session.puzzle.has_clash()
+  expect session.say("check") == """
+    Contradiction! These clues can't all be true:
+      clue 1: Ann is next to Ben
+      clue 3: Ben is next to Cy
+      clue 4: Cy is next to Ann
+    """
+}
