@@ -6,6 +6,10 @@ pub type Kind = person | pet | house
 pub data Thing { kind: Kind, index: Size }
 
 pub fn things(kind: Kind, size: Size) -> List<Thing> {
+  claim every thing: Thing {
+    result.has(thing) == (thing.kind == kind and thing.index < size)
+  }
+
   List.filled_by(size, index => Thing { kind, index })
 }
 

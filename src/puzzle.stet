@@ -1,7 +1,9 @@
 // A puzzle's clues, the grid that follows from them, and the part of it that the pupil can see.
 import ./marks { Clue, Mark }
+import ./meaning { Answer }
 import ./rules { Rule }
 import ./store { Store }
+import ./trail
 
 pub type Puzzle {
   pub readonly size: Size,
@@ -118,4 +120,20 @@ pub proof fn same_clues_give_the_same_grid(a: Puzzle, b: Puzzle) {
 
   store.history_is_ignored(a.grid, b.grid)
   store.history_is_ignored(b.grid, a.grid)
+}
+
+// No mark is wrong: each is true of every answer that fits the clues.
+pub proof fn marks_are_true(puzzle: Puzzle, answer: Answer) {
+  require answer.has_size(puzzle.size), every _, clue in puzzle.clues { answer.fits(clue) }
+
+  claim every mark: Mark {
+    if puzzle.grid.has(mark) { answer.shows(mark) }
+  }
+
+  // So a contradiction is never a false alarm.
+  claim not puzzle.has_clash()
+
+  prove every rule in puzzle.grid.rules { rule.holds_in(answer) }
+
+  trail.first_steps_are_true(puzzle.grid.trail, answer, puzzle.grid.trail.steps.size)
 }

@@ -1,6 +1,7 @@
 // Every step of reasoning that the command can take, spelled out as "these marks give that one".
 // A rule never needs a mark to be absent, so the order of the steps can't change where they end.
 import ./marks { Clue, Kind, Mark, Thing, cross, things, tick }
+import ./meaning { Answer }
 
 pub type Basis =
   | clue(Int)  // The clue with this number says so.
@@ -10,9 +11,20 @@ pub type Basis =
 
 pub data Rule { basis: Basis, needs: List<Mark>, gives: Mark }
 
+// If the marks that the rule needs are true of the answer, so is the one that it gives.
+pub spec fn Rule.holds_in(self, answer: Answer) -> Bool {
+  answer.shows(@gives) or any need in @needs { not answer.shows(need) }
+}
+
 // The rules that hold in any puzzle with `size` things of each kind. The simplest come first, so
 // that they're the ones that get recorded as reasons.
 pub fn of_grid(size: Size) -> List<Rule> {
+  claim every answer: Answer {
+    if answer.has_size(size) {
+      every rule in result { rule.holds_in(answer) }
+    }
+  }
+
   claim every rule in result { rule.basis is not :clue(_) }
 
   pairs = all_pairs(size)
@@ -25,6 +37,8 @@ pub fn of_grid(size: Size) -> List<Rule> {
 
 // Each cell of the grid comes twice, once for its row and once for its column.
 fn all_pairs(size: Size) -> List<(Thing, Thing)> {
+  claim every pair in result { pair.0.index < size and pair.1.index < size }
+
   everything = Kind.all.flat_map(kind => things(kind, size))
   var pairs = List<(Thing, Thing)>()
   for a in everything {
@@ -37,19 +51,50 @@ fn all_pairs(size: Size) -> List<(Thing, Thing)> {
 }
 
 fn rivals(size: Size, thing: Thing) -> List<Thing> {
+  claim every other: Thing {
+    result.has(other) == (other.kind == thing.kind and other.index < size and other != thing)
+  }
+
   things(thing.kind, size).filter(rival => rival != thing)
 }
 
 fn taken(size: Size, a: Thing, b: Thing) -> List<Rule> {
+  claim every answer: Answer {
+    if answer.has_size(size) {
+      every rule in result { rule.holds_in(answer) }
+    }
+  }
+
   rivals(size, b).map(rival => Rule { basis: :taken, needs: [tick(a, b)], gives: cross(a, rival) })
 }
 
 fn last_left(size: Size, a: Thing, b: Thing) -> Rule {
+  claim every answer: Answer {
+    if answer.has_size(size) and a.index < size { result.holds_in(answer) }
+  }
+
   needs = rivals(size, b).map(rival => cross(a, rival))
+
+  // If a isn't with b, it's with one of b's rivals, so one of the crosses is false.
+  prove every answer: Answer {
+    if answer.has_size(size) and a.index < size {
+      answer.shows(tick(a, b)) or any need in needs { not answer.shows(need) }
+    }
+  } by {
+    housemate = answer.housemate(a, b.kind)
+    prove answer.shows(tick(a, housemate)) and not answer.shows(cross(a, housemate))
+    prove housemate == b or rivals(size, b).has(housemate)
+    prove housemate == b or needs.has(cross(a, housemate))
+  }
+
   Rule { basis: :last_left, needs, gives: tick(a, b) }
 }
 
 fn linked(size: Size, a: Thing, b: Thing) -> List<Rule> {
+  claim every answer: Answer {
+    every rule in result { rule.holds_in(answer) }
+  }
+
   var rules = List<Rule>()
   for c in things(third_kind(a.kind, b.kind), size) {
     rules.push(Rule { basis: :linked, needs: [tick(a, b), tick(b, c)], gives: tick(a, c) })
@@ -67,6 +112,12 @@ table third_kind(a: Kind, b: Kind) -> Kind {
 
 // The rules that a clue adds.
 pub fn of_clue(size: Size, number: Int, clue: Clue) -> List<Rule> {
+  claim every answer: Answer {
+    if answer.has_size(size) and answer.fits(clue) {
+      every rule in result { rule.holds_in(answer) }
+    }
+  }
+
   claim every rule in result { rule.basis == :clue(number) }
 
   basis = Basis.clue(number)
@@ -80,6 +131,12 @@ pub fn of_clue(size: Size, number: Int, clue: Clue) -> List<Rule> {
 }
 
 fn of_choice(size: Size, basis: Basis, a: Thing, b: Thing, c: Thing) -> List<Rule> {
+  claim every answer: Answer {
+    if answer.has_size(size) and answer.fits(:either(a, b, c)) {
+      every rule in result { rule.holds_in(answer) }
+    }
+  }
+
   var rules: List<Rule> = [
     Rule { basis, needs: [cross(a, b)], gives: tick(a, c) },
     Rule { basis, needs: [cross(a, c)], gives: tick(a, b) },
@@ -106,6 +163,13 @@ fn Side.includes(self, from: Size, house: Size) -> Bool {
   }
 }
 
+spec fn is_placed(answer: Answer, thing: Thing, neighbor: Thing, side: Side) -> Bool {
+  neighbor.index < answer.people.size
+    and Size.of(answer.home(thing)) is some(from)
+    and Size.of(answer.home(neighbor)) is some(house)
+    and side.includes(from, house)
+}
+
 // `b` is on `b_side` of `a`, and `a` is on `a_side` of `b`.
 fn of_neighbors(
   size: Size,
@@ -115,6 +179,14 @@ fn of_neighbors(
   b_side: Side,
   a_side: Side,
 ) -> List<Rule> {
+  claim every answer: Answer {
+    if answer.has_size(size)
+        and is_placed(answer, a, b, b_side)
+        and is_placed(answer, b, a, a_side) {
+      every rule in result { rule.holds_in(answer) }
+    }
+  }
+
   var rules = List<Rule>()
   if a.kind != b.kind { rules.push(Rule { basis, needs: [], gives: cross(a, b) }) }
   rules + of_placing(size, basis, a, b, b_side) + of_placing(size, basis, b, a, a_side)
@@ -122,19 +194,51 @@ fn of_neighbors(
 
 // `thing` can't be in a house that leaves no place for `neighbor` on the given side.
 fn of_placing(size: Size, basis: Basis, thing: Thing, neighbor: Thing, side: Side) -> List<Rule> {
+  claim every answer: Answer {
+    if answer.has_size(size) and is_placed(answer, thing, neighbor, side) {
+      every rule in result { rule.holds_in(answer) }
+    }
+  }
+
   var rules = List<Rule>()
   if thing.kind == :house { return rules }
 
-  houses = things(:house, size)
-  for house in houses {
-    places = houses.filter(place => side.includes(house.index, place.index))
-    gives = cross(thing, house)
-    if neighbor.kind != :house {
-      rules.push(Rule { basis, needs: places.map(place => cross(neighbor, place)), gives })
-    } else if not places.has(neighbor) {
-      rules.push(Rule { basis, needs: [], gives })
+  for house in things(:house, size) {
+    if no_room(size, house, neighbor, side) is some(needs) {
+      rules.push(Rule { basis, needs, gives: cross(thing, house) })
     }
   }
 
   rules
+}
+
+// The marks that would show that `neighbor` isn't on this side of `house`, or none if it surely is.
+fn no_room(size: Size, house: Thing, neighbor: Thing, side: Side) -> List<Mark>? {
+  claim every answer: Answer {
+    if answer.has_size(size)
+        and house.kind == :house
+        and is_placed(answer, house, neighbor, side)
+        and result is some(needs) {
+      any need in needs { not answer.shows(need) }
+    }
+  }
+
+  places = things(:house, size).filter(place => side.includes(house.index, place.index))
+  if neighbor.kind == :house {
+    return if places.has(neighbor) { none } else { [] }
+  }
+
+  crosses = places.map(place => cross(neighbor, place))
+  prove every answer: Answer {
+    if answer.has_size(size) and house.kind == :house and is_placed(answer, house, neighbor, side) {
+      any need in crosses { not answer.shows(need) }
+    }
+  } by {
+    home = answer.housemate(neighbor, :house)
+    prove things(:house, size).has(home)
+    prove places.has(home)
+    prove crosses.has(cross(neighbor, home))
+  }
+
+  crosses
 }

@@ -1,6 +1,6 @@
-import ./model { Answer, all_answers, all_clues }
+import ./model { all_answers, all_clues }
 
-fn holds(rule: Rule, answer: Answer) -> Bool {
+fn holds(rule: Rule, answer: model.Answer) -> Bool {
   answer.shows(rule.gives) or rule.needs.any(need => not answer.shows(need))
 }
 

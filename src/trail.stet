@@ -1,6 +1,7 @@
 // Marks in the order that they were made, each with the rule that made it. A rule can only use
 // marks that came before, so two marks can never be each other's reason.
 import ./marks { Mark }
+import ./meaning { Answer }
 import ./rules { Rule }
 
 pub type Trail { pub readonly steps: List<Rule>, pub readonly places: Map<Mark, Size> }
@@ -66,4 +67,17 @@ pub fn Trail.steps_behind(self, marks: [Mark]) -> List<Rule> {
   }
 
   found.reversed()
+}
+
+// Sound steps lead only to true marks.
+pub proof fn first_steps_are_true(trail: Trail, answer: Answer, count: Int) {
+  require 0 <= count <= trail.steps.size, every step in trail.steps { step.holds_in(answer) }
+
+  claim every at in 0..count { answer.shows(trail.steps[at].gives) }
+
+  if count > 0 {
+    first_steps_are_true(trail, answer, count - 1)
+    step = trail.steps[count - 1]
+    prove every need in step.needs { answer.shows(need) }
+  }
 }
