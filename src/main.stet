@@ -9,19 +9,21 @@ import ./script { Script }
 // Helps to write and solve logic puzzles about people, pets and houses.
 //
 // It reads these lines from each FILE in turn, or from standard input for - or no FILE:
-//   people NAME...     the three lists come first, and have the same length
-//   pets NAME...
-//   houses NAME...     from left to right
-//   add CLUE           A is with B, A is not with B, A is with B or C,
-//                      A is next to B, or A is left of B
-//   withdraw NUMBER    take a clue back, with all that relied on it
-//   clues              list the clues
-//   grid               draw all that the clues give
-//   check              search for answers, which finds any hidden contradiction
-//   why MARK           trace a mark back to the clues: A is with B, or A is not with B
-//   hint               put one more mark on the pupil's sheet, and say why
-//   mark MARK          put the pupil's own mark on the sheet
-//   sheet              draw the pupil's sheet
+// people NAME...   the three lists come first, and have the same length
+// pets NAME...
+// houses NAME...   from left to right
+// add CLUE         add a clue, and give it the next number
+// withdraw NUMBER  take a clue back, with all that relied on it
+// clues            list the clues
+// grid             draw all that the clues give
+// check            search for answers, which finds any hidden contradiction
+// why MARK         trace a mark back to the clues
+// hint             put one more mark on the pupil's sheet, and say why
+// mark MARK        put the pupil's own mark on the sheet
+// sheet            draw the pupil's sheet
+//
+// A MARK is "A is with B" or "A is not with B". You can write "in" for "with".
+// A CLUE is a MARK, "A is with B or C", "A is next to B" or "A is left of B".
 data Options {
   files: List<cli.FileOrDash>,
   quiet: Bool,  // don't list the grid's changes, which give the answer away

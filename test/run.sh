@@ -25,6 +25,11 @@ expect_text out '+ Ben is with cat'
 expect_text out '- Ben is with cat'
 expect_text out 'The old helper agrees.'
 
+# The sample puzzle has 48 cells, and hints fill them all.
+yes hint | head -n 49 > hints
+expect_exit 0 "$PROGRAM" --quiet "$(dirname "$0")/../puzzles/street.txt" hints
+expect_text out 'The puzzle is solved!'
+
 expect_exit 1 "$PROGRAM" commands
 expect_text err 'commands:1: name the people, pets and houses first'
 
