@@ -1,38 +1,73 @@
 // Counts a puzzle's answers by trial and error. The rules take one step at a time, so they can miss
 // a contradiction, such as three people who have only two pets between them.
-import ./marks { Clue, Mark }
+import ./marks { Clue, Kind, Thing, cross, things }
 import ./puzzle { Puzzle }
 
-// Stops counting at `enough`. Each guess is added as a clue and then withdrawn, under a number
-// below those in use, so the puzzle ends with the clues that it began with.
+// A row or a column of the grid, which asks which of that kind the thing is with.
+data Question { thing: Thing, kind: Kind }
+
+// Stops counting at `enough`. The puzzle ends with the clues that it began with.
 pub fn count_answers(edit puzzle: Puzzle, enough: Int) -> Int {
   if puzzle.has_clash() { return 0 }
-  cell = open_cell(puzzle) else return 1
 
+  // A question gains weight for each clue about it, and for each clash that it causes. Otherwise a
+  // contradiction among a few pets would be found again for every arrangement of the people.
+  var weights = Map<Question, Int>()
+  for question in puzzle.clues.values().flat_map(clue => questions_of(clue)) {
+    weights.increment(question)
+  }
+
+  count_by_guessing(edit puzzle, enough, edit weights)
+}
+
+// Each guess is added as a clue, under a number below those in use, and is then withdrawn.
+fn count_by_guessing(edit puzzle: Puzzle, enough: Int, edit weights: Map<Question, Int>) -> Int {
+  question = hardest_question(puzzle, weights) else return 1
   number = (puzzle.clues.keys().min() else 0) - 1
   var found = 0
-  for guess in [Clue.together(cell.first, cell.second), Clue.apart(cell.first, cell.second)] {
+  for guess in choices(puzzle, question) {
     if found == enough { break }
-    puzzle.add(number, guess)
-    found += count_answers(edit puzzle, enough - found)
+    puzzle.add(number, :together(question.thing, guess))
+    if puzzle.has_clash() {
+      weights.increment(question)
+    } else {
+      found += count_by_guessing(edit puzzle, enough - found, edit weights)
+    }
+
     _ = puzzle.withdraw(number)
   }
 
   found
 }
 
-// A blank cell from a row or a column that has the fewest blanks, where a bad guess shows soonest.
-fn open_cell(puzzle: Puzzle) -> Mark? {
-  var best: Mark? = none, fewest = Int.max_value()
-  for rule in puzzle.grid.rules {
-    if rule.basis != :last_left { continue }
-    if puzzle.grid.has(rule.gives) or puzzle.grid.has(rule.gives.opposite()) { continue }
-    blanks = rule.needs.count(need => not puzzle.grid.has(need))
-    if blanks < fewest {
-      best = rule.gives
-      fewest = blanks
+fn choices(puzzle: Puzzle, question: Question) -> List<Thing> {
+  things(question.kind, puzzle.size)
+    .filter(other => not puzzle.grid.has(cross(question.thing, other)))
+}
+
+// The open question that has the most weight for each of its choices.
+fn hardest_question(puzzle: Puzzle, weights: Map<Question, Int>) -> Question? {
+  var open = List<(Question, F64)>()
+  for thing in Kind.all.flat_map(kind => things(kind, puzzle.size)) {
+    for kind in Kind.all {
+      if kind == thing.kind { continue }
+      question = Question { thing, kind }
+      choice_count = choices(puzzle, question).size
+      weight = weights.get(question) else 0
+      if choice_count > 1 { open.push((question, F64(weight) / F64(choice_count))) }
     }
   }
 
-  best
+  open.max_by(((_, hardness)) => hardness).map(((question, _)) => question)
+}
+
+fn questions_of(clue: Clue) -> List<Question> {
+  match clue {
+    :together(a, b) | :apart(a, b) => [Question { thing: a, kind: b.kind }]
+    :either(a, b, c) => [Question { thing: a, kind: b.kind }, Question { thing: a, kind: c.kind }]
+    :next_to(a, b) | :left_of(a, b) => [
+      Question { thing: a, kind: :house },
+      Question { thing: b, kind: :house },
+    ]
+  }
 }

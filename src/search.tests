@@ -12,3 +12,11 @@ test "the search counts what brute force does, and leaves the grid as it was" (s
   expect count_answers(edit puzzle, 2) == min(expected, 2)
   expect puzzle.grid.marks() == before
 }
+
+test "a contradiction among three pets is found without trying every arrangement of the rest" {
+  pets = things(:pet, 8)
+  var puzzle = Puzzle.new(8)
+  for at in 0..3 { puzzle.add(at, :next_to(pets[at], pets[(at + 1) % 3])) }
+  expect not puzzle.has_clash()
+  expect count_answers(edit puzzle, 1) == 0
+}
