@@ -2,8 +2,17 @@
 import ./puzzle { Puzzle }
 import ./search
 
+// The numbers of some clues that can't all be true, or none if the puzzle has an answer.
+pub fn find(puzzle: Puzzle) -> List<Int>? {
+  if puzzle.has_clash() { return behind_clash(puzzle) }
+
+  var trial = copy puzzle
+  if search.count_answers(edit trial, 1) > 0 { return none }
+  without_spare_clues(trial, (edit fewer) => search.count_answers(edit fewer, 1) == 0)
+}
+
 // The numbers of some clues that lead to a clash, but wouldn't if any one were left out.
-pub fn behind_clash(puzzle: Puzzle) -> List<Int> {
+fn behind_clash(puzzle: Puzzle) -> List<Int> {
   mark = puzzle.grid.trail.clash() else panic("the puzzle has a clash")
   steps = puzzle.grid.trail.steps_behind([mark, mark.opposite()])
   var suspects = Puzzle.new(puzzle.size)
@@ -15,12 +24,6 @@ pub fn behind_clash(puzzle: Puzzle) -> List<Int> {
 
   // The recorded reasons may have gone the long way round, through clues that weren't needed.
   without_spare_clues(suspects, (edit trial) => trial.has_clash())
-}
-
-// The numbers of some clues that have no answer, but would if any one were left out. The puzzle has
-// to have no answer.
-pub fn behind_dead_end(puzzle: Puzzle) -> List<Int> {
-  without_spare_clues(puzzle, (edit trial) => search.count_answers(edit trial, 1) == 0)
 }
 
 fn without_spare_clues(take suspects: Puzzle, is_impossible: fn(edit Puzzle) -> Bool) -> List<Int> {

@@ -40,3 +40,14 @@ test "the blamed clues have no answer, and the clash needs each of them" (seed: 
     expect not puzzle_of(size, culprits[..at] + culprits[at + 1..]).has_clash()
   }
 }
+
+// Clues about neighbors are the likeliest to contradict each other without a clash.
+test "clues are blamed exactly when there's no answer" (seed: u64) {
+  var rng = random.new(seed)
+  choices = all_clues(3).filter(clue => clue is :next_to(_, _) | :either(_, _, _))
+  clues = List.filled_by(rng.below(8), _ => rng.choice(choices) else panic("there are clues"))
+  match find(puzzle_of(3, clues)) {
+    none => expect not answers_to(3, clues).is_empty()
+    some(numbers) => expect answers_to(3, numbers.map(number => clues[number])).is_empty()
+  }
+}

@@ -16,7 +16,8 @@ pub type Session {
   helper: Helper,
   puzzle: Puzzle,
   last_number: Int = 0,  // Numbers are never used again, so that an old one can't name a new clue.
-  reported: Set<Mark>,   // The grid as of the last list of changes.
+  reported: Set<Mark>,  // The grid as of the last list of changes.
+  blamed: List<Int>? = none,  // The clues behind the contradiction, while there is one.
   pub readonly have_grids_differed: Bool = false,
 }
 
@@ -69,6 +70,7 @@ fn Session.add(edit self, clue: Clue) -> List<Text> {
   @last_number += 1
   @puzzle.add(@last_number, clue)
   @helper.add(@last_number, clue)
+  @blamed = conflict.find(@puzzle)
   var lines: List<Text> = ["Added {@numbered(@last_number)}"]
   lines + @report_change([])
 }
@@ -78,6 +80,7 @@ fn Session.withdraw(edit self, number: Int) -> List<Text> {
   sheet_before = @puzzle.sheet
   survivors = @puzzle.withdraw(number)
   @helper.withdraw(number)
+  if @blamed is not none { @blamed = conflict.find(@puzzle) }
   erased = sheet_before.difference(@puzzle.sheet).keys()
   lines + @report_change(survivors) + @labeled("Rubbed off the sheet:", erased)
 }
@@ -95,13 +98,12 @@ fn Session.report_change(edit self, survivors: [Mark]) -> List<Text> {
   if not differences.is_empty() { @have_grids_differed = true }
 
   // Almost anything follows from a contradiction, so changes aren't listed until it's gone.
-  lines = if @puzzle.has_clash() { @contradiction() } else { @grid_changes(survivors) }
+  lines = @contradiction() else @grid_changes(survivors)
   lines + differences
 }
 
-fn Session.contradiction(self) -> List<Text> { @blame(conflict.behind_clash(@puzzle)) }
-
-fn Session.blame(self, numbers: [Int]) -> List<Text> {
+fn Session.contradiction(self) -> List<Text>? {
+  numbers = try @blamed
   var lines: List<Text> = ["Contradiction! These clues can't all be true:"]
   lines + numbers.map(number => "  {@numbered(number)}")
 }
@@ -132,19 +134,16 @@ fn Session.list_clues(self) -> List<Text> {
 
 fn Session.draw_grid(self) -> List<Text> {
   var drawing = @names.grid(@puzzle.grid.marks())
-  if @puzzle.has_clash() { drawing += @contradiction() }
+  if @contradiction() is some(lines) { drawing += lines }
   differences = @differences()
   if differences.is_empty() { drawing + ["The old helper agrees."] } else { drawing + differences }
 }
 
 fn Session.check_answers(self) -> List<Text> {
-  if @puzzle.has_clash() { return @contradiction() }
+  if @contradiction() is some(lines) { return lines }
   var trial = copy @puzzle
-  match search.count_answers(edit trial, 2) {
-    0 => @blame(conflict.behind_dead_end(trial))
-    1 => ["The clues have exactly one answer."]
-    else => ["The clues have more than one answer."]
-  }
+  amount = if search.count_answers(edit trial, 2) == 1 { "exactly one" } else { "more than one" }
+  ["The clues have {amount} answer."]
 }
 
 fn Session.justify(self, mark: Mark) -> List<Text> {
@@ -158,7 +157,7 @@ fn Session.justify(self, mark: Mark) -> List<Text> {
 }
 
 fn Session.give_hint(edit self) -> List<Text> {
-  if @puzzle.has_clash() { return @contradiction() }
+  if @contradiction() is some(lines) { return lines }
   step = @puzzle.hint() else {
     cell_count = 3 * @puzzle.size * @puzzle.size
     if @puzzle.sheet.size == cell_count { return ["The puzzle is solved!"] }
@@ -182,8 +181,8 @@ fn Session.explained(self, label: Str, step: Rule) -> List<Text> {
 }
 
 fn Session.write(edit self, mark: Mark) -> List<Text> {
+  if @contradiction() is some(lines) { return lines }
   if @puzzle.write(mark) { return ["Marked: {@names.mark(mark)}"] }
-  if @puzzle.has_clash() { return @contradiction() }
   if @puzzle.grid.has(mark.opposite()) { return ["Not marked: the clues say otherwise."] }
   ["Not marked: that can't be deduced yet."]
 }

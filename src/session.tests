@@ -152,19 +152,19 @@ test "check counts the answers" {
   expect session.say("check") == "The clues have exactly one answer."
 }
 
-test "check finds a contradiction that no single step shows" {
-  var session = session_after([
-    "add Ann is next to Ben",
-    "add Ann is not with dog",
-    "add Ben is next to Cy",
-    "add Cy is next to Ann",
-  ])
+test "a contradiction that no single step shows is found too" {
+  var session =
+    session_after(["add Ann is next to Ben", "add Ann is not with dog", "add Ben is next to Cy"])
 
-  expect not session.puzzle.has_clash()
-  expect session.say("check") == """
+  report = """
     Contradiction! These clues can't all be true:
       clue 1: Ann is next to Ben
       clue 3: Ben is next to Cy
       clue 4: Cy is next to Ann
     """
+  expect session.say("add Cy is next to Ann") == "Added clue 4: Cy is next to Ann\n{report}"
+  expect not session.puzzle.has_clash()
+  expect session.say(each("check", "hint", "mark Ann is not with dog")) == report
+  _ = session.say("withdraw 3")
+  expect session.say("check") == "The clues have more than one answer."
 }

@@ -24,7 +24,7 @@ pub spec fn Trail.obeys(self, rule: Rule) -> Bool {
 
 // Takes the step if it has all that it needs and gives a new mark, and says whether it did.
 pub fn Trail.apply(edit self, rule: Rule) -> Bool {
-  if @has(rule.gives) or not rule.needs.all(need => @has(need)) { return false }
+  if not rule.needs.all(need => @has(need)) or @has(rule.gives) { return false }
   @places[rule.gives] = @steps.size
   @steps.push(rule)
   true
