@@ -130,9 +130,10 @@ pub proof fn marks_are_true(puzzle: Puzzle, answer: Answer) {
     if puzzle.grid.has(mark) { answer.shows(mark) }
   }
 
-  // So a contradiction is never a false alarm.
+  // So a clash is never a false alarm.
   claim not puzzle.has_clash()
 
+  // Each rule is the grid's or a clue's, and both kinds hold in this answer.
   prove every rule in puzzle.grid.rules { rule.holds_in(answer) }
 
   trail.first_steps_are_true(puzzle.grid.trail, answer, puzzle.grid.trail.steps.size)

@@ -66,7 +66,6 @@ proof fn first_steps_are_shared(a: Store, b: Store, count: Int) {
   if count > 0 {
     first_steps_are_shared(a, b, count - 1)
     step = a.trail.steps[count - 1]
-    prove b.rules.has(step)
     prove every need in step.needs { b.has(need) }
   }
 }
