@@ -18,3 +18,24 @@
 6. The clues that are blamed for a contradiction really can't all be true.
 7. The old helper gets every addition and withdrawal that the new grid gets, and I'm told if the two
    grids differ.
+
+## Other rules that a user would notice
+- Each person has one pet and one house. "Left of" means anywhere to the left, and the "or" in a clue
+  allows both, as in "Ann is with dog or red".
+- A name is one word, its case matters, and no two things share one. The names are fixed once all
+  three lists agree. Until then, any list can be given again.
+- Blank lines and lines that begin with # are skipped. A refused line is reported on standard error,
+  and the rest still run.
+- Clues are numbered from 1 as they're accepted, and a number is never used again. The same clue can
+  be added twice, and each copy is then a reason of its own.
+- Marks come from the clues and three rules: a tick crosses out its row and column, the last choice
+  left gets a tick, and things that are together share their marks. Nothing is guessed, so hints can
+  run out on a puzzle that has one answer, and a true mark that the rules don't give isn't accepted.
+- A hint is a tick if one is available, and otherwise a cross.
+- A clue that causes a contradiction is kept. One set of clues is blamed at a time, and none of them
+  can be left out without losing the clash (or, if there was no clash, allowing an answer).
+- During a contradiction, there are no hints, nothing can be marked, and the grid's changes aren't
+  listed. When it ends, the changes since the last good grid are. Almost anything follows from a
+  contradiction, so a mark may stay on the sheet until then, even if its clue was withdrawn.
+- The old helper has no ticks, so the two grids are compared by their crosses.
+- Nothing is saved between runs.
