@@ -1,5 +1,7 @@
 // These tests run the real main on a simulated machine.
 import server/scenarios { CommandResult, run_command }
+import ./old_helper { OldHelper }
+import ./samples { ann, cat }
 
 const names = "people Ann Ben\npets dog cat\nhouses red blue\n"
 
@@ -59,5 +61,36 @@ test "--quiet hides the deductions, but not a contradiction" with scenarios {
           clue 2: Ben is in red
 
         """
+  })
+}
+
+// The real helper never disagrees, so these tests give one wrong answer in its place.
+test "a run exits with 4 if the grids differed once, though they agree again" with scenarios {
+  with_tool(() => {
+    OldHelper.ruled_out.answer_next([])
+    expect run_command("--quiet names -", input: "add Ann is not with dog\nwithdraw 1")
+      == CommandResult {
+        exit_code: 4,
+        stdout: """
+          Added clue 1: Ann is not with dog
+            Only in the new grid: Ann is not with dog
+            Only in the new grid: Ben is not with cat
+          Withdrew clue 1: Ann is not with dog
+
+          """,
+      }
+  })
+}
+
+test "any command that finds a difference leads to 4, even if a line is refused" with scenarios {
+  with_tool(() => {
+    lines = each("grid", "add Ann is with dog or cat", "add Ann is with dog or cat\nwithdraw 1")
+
+    // That clue rules nothing out, and only the last line's comparison goes wrong.
+    for _ in 1..lines.lines().size { OldHelper.ruled_out.answer_next([]) }
+    OldHelper.ruled_out.answer_next([(ann, cat)])
+    result = run_command("names -", input: lines + each("", "\nnonsense"))
+    expect result.stdout.ends_with("\n  Only in the old helper's grid: Ann is not with cat\n")
+    expect result.exit_code == 4
   })
 }

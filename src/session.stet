@@ -94,8 +94,7 @@ fn Session.labeled(self, label: Str, marks: [Mark]) -> List<Text> {
 }
 
 fn Session.report_change(edit self, survivors: [Mark]) -> List<Text> {
-  differences = @differences()
-  if not differences.is_empty() { @have_grids_differed = true }
+  differences = @compare_grids()
 
   // Almost anything follows from a contradiction, so changes aren't listed until it's gone.
   lines = @contradiction() else @grid_changes(survivors)
@@ -120,9 +119,10 @@ fn Session.grid_changes(edit self, survivors: [Mark]) -> List<Text> {
 }
 
 // The old helper has no ticks, so only the crosses can be compared.
-fn Session.differences(self) -> List<Text> {
+fn Session.compare_grids(edit self) -> List<Text> {
   theirs = Set.of(@helper.ruled_out().map(((a, b)) => cross(a, b)))
   ours = @puzzle.grid.marks().filter(mark => not mark.is_tick)
+  if ours != theirs { @have_grids_differed = true }
   @labeled("Only in the old helper's grid:", theirs.difference(ours).keys())
     + @labeled("Only in the new grid:", ours.difference(theirs).keys())
 }
@@ -132,10 +132,10 @@ fn Session.list_clues(self) -> List<Text> {
   @puzzle.clues.keys().map(number => @numbered(number))
 }
 
-fn Session.draw_grid(self) -> List<Text> {
+fn Session.draw_grid(edit self) -> List<Text> {
   var drawing = @names.grid(@puzzle.grid.marks())
   if @contradiction() is some(lines) { drawing += lines }
-  differences = @differences()
+  differences = @compare_grids()
   if differences.is_empty() { drawing + ["The old helper agrees."] } else { drawing + differences }
 }
 
