@@ -1,6 +1,6 @@
 import random
 import ./marks { Clue }
-import ./model { all_clues, answers_to }
+import ./model { all_answers, all_clues, answers_to }
 import ./samples { ann, ben, blue, cat, cy, dog, green, owl, red }
 
 fn puzzle_of(size: Size, clues: [Clue]) -> Puzzle {
@@ -44,10 +44,57 @@ test "the blamed clues have no answer, and the clash needs each of them" (seed: 
 // Clues about neighbors are the likeliest to contradict each other without a clash.
 test "clues are blamed exactly when there's no answer" (seed: u64) {
   var rng = random.new(seed)
-  choices = all_clues(3).filter(clue => clue is :next_to(_, _) | :either(_, _, _))
-  clues = List.filled_by(rng.below(8), _ => rng.choice(choices) else panic("there are clues"))
-  match find(puzzle_of(3, clues)) {
-    none => expect not answers_to(3, clues).is_empty()
-    some(numbers) => expect answers_to(3, numbers.map(number => clues[number])).is_empty()
+  size = 2 + rng.below(3)
+  choices = all_clues(size).filter(clue => clue is :next_to(_, _) | :either(_, _, _))
+  count = rng.below(3 * size)
+  clues = List.filled_by(count, _ => rng.choice(choices) else panic("there are clues"))
+  match find(puzzle_of(size, clues)) {
+    none => expect not answers_to(size, clues).is_empty()
+    some(numbers) => expect answers_to(size, numbers.map(number => clues[number])).is_empty()
   }
+}
+
+// Clues that have no answer and no clash, and that would have an answer without the last one.
+// Random clues are seldom like that, so this passes over any that clashes, and starts again if it's
+// stuck.
+fn hidden_contradiction(edit rng: random.Rng, size: Size) -> List<Clue> {
+  choices = all_clues(size).filter(clue => clue is not :together(_, _))
+  loop {
+    var puzzle = Puzzle.new(size), answers = all_answers(size)
+    for number in 0..5 * size {
+      clue = rng.choice(choices) else panic("there are clues")
+      puzzle.add(number, clue)
+      if puzzle.has_clash() {
+        _ = puzzle.withdraw(number)
+        continue
+      }
+
+      answers.retain(answer => answer.fits(clue))
+      if answers.is_empty() { return puzzle.clues.values() }
+    }
+  }
+}
+
+fn check_hidden_contradiction(seed: u64, size: Size) {
+  var rng = random.new(seed)
+  clues = hidden_contradiction(edit rng, size)
+  expect find(puzzle_of(size, clues[..clues.size - 1])) is none
+
+  numbers = find(puzzle_of(size, clues)) else panic("the contradiction was missed")
+  culprits = numbers.map(number => clues[number])
+  expect numbers.is_sorted()
+  expect answers_to(size, culprits).is_empty()
+  for at in 0..culprits.size {
+    expect not answers_to(size, culprits[..at] + culprits[at + 1..]).is_empty()
+  }
+}
+
+test "a hidden contradiction is found, and needs each clue that's blamed" (seed: u64) {
+  set_time_limit(120s)
+  check_hidden_contradiction(seed, each(3, 4))
+}
+
+test "so is one among five houses" (seed: u64) {
+  set_time_limit(120s)
+  check_hidden_contradiction(seed, 5)
 }

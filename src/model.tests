@@ -20,7 +20,8 @@ fn orders(size: Size) -> List<List<Int>> {
 }
 
 pub fn all_answers(size: Size) -> List<Answer> {
-  orders(size).flat_map(people => orders(size).map(pets => Answer { people, pets }))
+  homes = orders(size)
+  homes.flat_map(people => homes.map(pets => Answer { people, pets }))
 }
 
 pub fn answers_to(size: Size, clues: [Clue]) -> List<Answer> {

@@ -1,5 +1,5 @@
 import random
-import ./model { all_clues, answers_to }
+import ./model { all_answers, all_clues, answers_to }
 
 test "the search counts what brute force does, and leaves the grid as it was" (seed: u64) {
   var rng = random.new(seed), puzzle = Puzzle.new(3)
@@ -11,6 +11,25 @@ test "the search counts what brute force does, and leaves the grid as it was" (s
   expect count_answers(edit puzzle, 100) == expected
   expect count_answers(edit puzzle, 2) == min(expected, 2)
   expect puzzle.grid.marks() == before
+}
+
+// The clues are true of one answer, and there are enough of them that counting the rest is quick.
+test "it counts the answers of larger puzzles too" (seed: u64) {
+  set_time_limit(120s)
+  size = each(4, 5)
+  var rng = random.new(seed), puzzle = Puzzle.new(size), answers = all_answers(size)
+  secret = copy rng.choice(answers) else panic("every size has an answer")
+  clues = all_clues(size).filter(clue => secret.fits(clue))
+  while answers.size > 12 {
+    clue = rng.choice(clues) else panic("there are clues")
+    puzzle.add(puzzle.clues.size, clue)
+    answers.retain(answer => answer.fits(clue))
+  }
+
+  before = copy puzzle
+  expect count_answers(edit puzzle, 100) == answers.size
+  expect count_answers(edit puzzle, 2) == min(answers.size, 2)
+  expect puzzle.clues == before.clues and puzzle.grid.marks() == before.grid.marks()
 }
 
 test "a contradiction among three pets is found without trying every arrangement of the rest" {
