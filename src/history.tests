@@ -1,0 +1,154 @@
+// Plays random histories through a script, and holds all that it prints to what a user could work
+// out from the lines so far, from a fresh puzzle and by brute force.
+import random
+import ./marks { Clue, Mark, things }
+import ./model { Answer, all_answers, all_clues }
+import ./puzzle { Puzzle }
+import ./reading { clue_text, drawn, listed, name_lines }
+import ./script { Script }
+
+type User {
+  size: Size,
+  answers: List<Answer>,  // All of them, whatever the clues are.
+  script: Script,
+  quiet_script: Script,  // This gets the same lines.
+  clues: Map<Int, Clue> = Map(),
+  last_number: Int = 0,
+  grid: Set<Mark>,            // As the lists of changes have told it.
+  blame: List<Text>? = none,  // The report of the contradiction, while there is one.
+}
+
+fn puzzle_of(size: Size, clues: [Clue]) -> Puzzle {
+  var puzzle = Puzzle.new(size)
+  for number, clue in clues { puzzle.add(number, clue) }
+  puzzle
+}
+
+fn User.new(size: Size) -> User {
+  var user = User {
+    size,
+    answers: all_answers(size),
+    script: Script.new(),
+    quiet_script: Script.new(is_quiet: true),
+    grid: Puzzle.new(size).grid.marks(),
+  }
+
+  for line in name_lines(size) { expect user.say(line) == [] }
+  user
+}
+
+fn is_grid_change(line: Str) -> Bool {
+  line == "  The grid is unchanged." or ["+", "-", "="].any(label => line.starts_with("  {label} "))
+}
+
+fn User.say(edit self, line: Str) -> List<Text> {
+  reply = @script.run(line)
+  expect @quiet_script.run(line) == reply.filter(printed => not is_grid_change(printed))
+  reply
+}
+
+fn User.answer_count(self, clues: [Clue]) -> Int {
+  @answers.count(answer => clues.all(clue => answer.fits(clue)))
+}
+
+fn User.numbered(self, number: Int) -> Text { "clue {number}: {clue_text(@clues[number])}" }
+
+// The clue that a text such as "clue 2: p0 is in h1" names, which mustn't have been withdrawn.
+fn User.cited(self, text: Str) -> Int {
+  @clues.keys().first_where(number => text == @numbered(number)) else panic("no such clue: {text}")
+}
+
+fn User.add(edit self, clue: Clue) {
+  @last_number += 1
+  @clues[@last_number] = clue
+  reply = @say("add {clue_text(clue)}")
+  expect reply[0] == "Added {@numbered(@last_number)}"
+  @read_change(reply[1..])
+}
+
+fn User.withdraw(edit self, number: Int) {
+  reply = @say("withdraw {number}")
+  expect reply[0] == "Withdrew {@numbered(number)}"
+  @clues.retain((kept, _) => kept != number)
+  @read_change(reply[1..])
+}
+
+fn User.read_change(edit self, lines: [Text]) {
+  if @answer_count(@clues.values()) == 0 { @read_blame(lines) } else { @read_lists(lines) }
+}
+
+fn User.read_blame(edit self, lines: [Text]) {
+  expect lines[0] == "Contradiction! These clues can't all be true:"
+  culprits = lines[1..].map(line => @clues[@cited(line.trim_prefix("  "))])
+  expect @answer_count(culprits) == 0
+
+  has_clash = puzzle_of(@size, @clues.values()).has_clash()
+  expect puzzle_of(@size, culprits).has_clash() == has_clash
+  for at in 0..culprits.size {
+    others = culprits[..at] + culprits[at + 1..]
+    expect if has_clash {
+      not puzzle_of(@size, others).has_clash()
+    } else {
+      @answer_count(others) > 0
+    }
+  }
+
+  @blame = copy lines
+}
+
+fn User.read_lists(edit self, lines: [Text]) {
+  now = puzzle_of(@size, @clues.values()).grid.marks()
+  expect not lines.is_empty() and lines.all(line => is_grid_change(line))
+  expect lines.size == 1 or not lines.has("  The grid is unchanged.")
+  expect listed(lines, "+") == now.difference(@grid)
+  expect listed(lines, "-") == @grid.difference(now)
+  expect now.intersection(@grid).has_all(listed(lines, "="))
+  @grid = now
+  @blame = none
+}
+
+// Runs the commands that only look.
+fn User.look(edit self) {
+  clues = @clues.keys().map(number => @numbered(number))
+  expect @say("clues") == if clues.is_empty() { ["There are no clues."] } else { clues }
+
+  drawing = @say("grid")
+  expect drawn(@size, drawing) == puzzle_of(@size, @clues.values()).grid.marks()
+  expect drawing[2 * @size + 2..] == (@blame else []) + ["The old helper agrees."]
+
+  amount = if @answer_count(@clues.values()) == 1 { "exactly one" } else { "more than one" }
+  expect @say("check") == (@blame else ["The clues have {amount} answer."])
+}
+
+// These can't all be true, though on an emptier grid no single step shows it.
+fn User.add_mutual_neighbors(edit self) {
+  pets = things(:pet, @size)
+  for at in 0..3 { @add(:next_to(pets[at], pets[(at + 1) % 3])) }
+}
+
+// Most clues are true of one answer, so that the grid fills up. Any false ones tend to go before
+// long, so that contradictions come and go, and other clues come and go during them.
+fn play(seed: u64, size: Size) {
+  var rng = random.new(seed), user = User.new(size)
+  secret = copy rng.choice(user.answers) else panic("every size has an answer")
+  clues = all_clues(size)
+  true_clues = clues.filter(clue => secret.fits(clue))
+  for _ in 0..40 {
+    numbers = user.clues.keys()
+    false_numbers = numbers.filter(number => not secret.fits(user.clues[number]))
+    match rng.below(12) {
+      0..=2 => if rng.choice(true_clues) is some(clue) { user.add(clue) }
+      3 => if rng.choice(clues) is some(clue) { user.add(clue) }
+      4 => if rng.choice(numbers) is some(number) { user.add(copy user.clues[number]) }
+      5 | 6 => if rng.choice(numbers) is some(number) { user.withdraw(number) }
+      7..=9 => if rng.choice(false_numbers) is some(number) { user.withdraw(number) }
+      10 => if size >= 3 and false_numbers.is_empty() { user.add_mutual_neighbors() }
+      else => user.look()
+    }
+  }
+}
+
+test "whatever the history, all that's printed is right" (seed: u64) {
+  set_time_limit(120s)
+  play(seed, each(1, 2, 3, 4))
+}
