@@ -1,10 +1,10 @@
 // Plays random histories through a script, and holds all that it prints to what a user could work
 // out from the lines so far, from a fresh puzzle and by brute force.
 import random
-import ./marks { Clue, Mark, things }
+import ./marks { Clue, Mark, cross, things, tick }
 import ./model { Answer, all_answers, all_clues }
 import ./puzzle { Puzzle }
-import ./reading { clue_text, drawn, listed, name_lines }
+import ./reading { Step, clue_text, drawn, listed, mark_text, name_lines, steps_in }
 import ./script { Script }
 
 type User {
@@ -16,6 +16,7 @@ type User {
   last_number: Int = 0,
   grid: Set<Mark>,            // As the lists of changes have told it.
   blame: List<Text>? = none,  // The report of the contradiction, while there is one.
+  sheet: Set<Mark> = Set(),   // The hints and accepted marks, less those that were rubbed off.
 }
 
 fn puzzle_of(size: Size, clues: [Clue]) -> Puzzle {
@@ -51,6 +52,8 @@ fn User.answer_count(self, clues: [Clue]) -> Int {
   @answers.count(answer => clues.all(clue => answer.fits(clue)))
 }
 
+fn User.fresh_grid(self) -> Set<Mark> { puzzle_of(@size, @clues.values()).grid.marks() }
+
 fn User.numbered(self, number: Int) -> Text { "clue {number}: {clue_text(@clues[number])}" }
 
 // The clue that a text such as "clue 2: p0 is in h1" names, which mustn't have been withdrawn.
@@ -70,7 +73,11 @@ fn User.withdraw(edit self, number: Int) {
   reply = @say("withdraw {number}")
   expect reply[0] == "Withdrew {@numbered(number)}"
   @clues.retain((kept, _) => kept != number)
-  @read_change(reply[1..])
+  @read_change(reply[1..].filter(line => not line.starts_with("  Rubbed off the sheet: ")))
+
+  lost = @sheet.difference(@fresh_grid())
+  expect listed(reply, "Rubbed off the sheet:") == lost
+  @sheet.remove_all(lost)
 }
 
 fn User.read_change(edit self, lines: [Text]) {
@@ -97,7 +104,7 @@ fn User.read_blame(edit self, lines: [Text]) {
 }
 
 fn User.read_lists(edit self, lines: [Text]) {
-  now = puzzle_of(@size, @clues.values()).grid.marks()
+  now = @fresh_grid()
   expect not lines.is_empty() and lines.all(line => is_grid_change(line))
   expect lines.size == 1 or not lines.has("  The grid is unchanged.")
   expect listed(lines, "+") == now.difference(@grid)
@@ -107,17 +114,100 @@ fn User.read_lists(edit self, lines: [Text]) {
   @blame = none
 }
 
+// The step follows from the marks and the clue that it names, and its reason describes it.
+fn User.check_step(self, step: Step) {
+  Step { gives, reason, needs } = step
+  var named = List<Clue>()
+  tick_count = needs.count(need => need.is_tick)
+  blocks = Set.of((needs.keys() + [gives]).map(mark => (mark.first.kind, mark.second.kind)))
+  match reason {
+    "a tick crosses out the rest of its row and column" =>
+      expect needs.size == 1 and tick_count == 1 and not gives.is_tick and blocks.size == 1
+    "it's the only choice left" =>
+      expect needs.size == @size - 1 and tick_count == 0 and gives.is_tick and blocks.size == 1
+    "things that are together share their ticks and crosses" =>
+      expect needs.size == 2 and tick_count > 0 and blocks.size == 3
+    else => named.push(@clues[@cited(reason)])
+  }
+
+  for answer in @answers {
+    if named.all(clue => answer.fits(clue)) and needs.all(need => answer.shows(need)) {
+      expect answer.shows(gives)
+    }
+  }
+}
+
+fn User.take_hint(edit self) {
+  reply = @say("hint")
+  if @blame is some(report) {
+    expect reply == report
+  } else if @sheet != @grid {
+    [step] = steps_in(reply, _ => "Hint:") else panic("a hint is one step")
+    @check_step(step)
+    expect @sheet.has_all(step.needs) and @grid.has(step.gives) and not @sheet.has(step.gives)
+    @sheet.add(step.gives)
+  } else if @sheet.count(mark => mark.is_tick) == 3 * @size {
+    expect reply == ["The puzzle is solved!"]
+  } else {
+    expect reply == ["No hint: the sheet has every mark that can be deduced."]
+  }
+}
+
+fn User.mark(edit self, mark: Mark) {
+  reply = @say("mark {mark_text(mark)}")
+  if @blame is some(report) {
+    expect reply == report
+  } else if @grid.has(mark) {
+    expect reply == ["Marked: {mark_text(mark)}"]
+    @sheet.add(mark)
+  } else if @grid.has(mark.opposite()) {
+    expect reply == ["Not marked: the clues say otherwise."]
+  } else {
+    expect reply == ["Not marked: that can't be deduced yet."]
+  }
+}
+
+// Each step uses only earlier ones, and is either the mark's own or used by a later one.
+fn User.ask_why(edit self, mark: Mark) {
+  reply = @say("why {mark_text(mark)}")
+  if not @fresh_grid().has(mark) {
+    expect reply == ["That isn't in the grid."]
+    return
+  }
+
+  steps = steps_in(reply, at => "Step {at + 1}:")
+  var shown = Set<Mark>(), used = Set.of([mark])
+  for step in steps {
+    @check_step(step)
+    expect shown.has_all(step.needs) and not shown.has(step.gives)
+    shown.add(step.gives)
+    used.add_all(step.needs)
+  }
+
+  expect shown == used
+}
+
 // Runs the commands that only look.
 fn User.look(edit self) {
   clues = @clues.keys().map(number => @numbered(number))
   expect @say("clues") == if clues.is_empty() { ["There are no clues."] } else { clues }
 
+  expect drawn(@size, @say("sheet")) == @sheet
+
   drawing = @say("grid")
-  expect drawn(@size, drawing) == puzzle_of(@size, @clues.values()).grid.marks()
+  expect drawn(@size, drawing) == @fresh_grid()
   expect drawing[2 * @size + 2..] == (@blame else []) + ["The old helper agrees."]
 
   amount = if @answer_count(@clues.values()) == 1 { "exactly one" } else { "more than one" }
   expect @say("check") == (@blame else ["The clues have {amount} answer."])
+}
+
+fn all_marks(size: Size) -> List<Mark> {
+  all_clues(size).filter_map(clue => match clue {
+    :together(a, b) => tick(a, b)
+    :apart(a, b) => cross(a, b)
+    else => none
+  })
 }
 
 // These can't all be true, though on an emptier grid no single step shows it.
@@ -133,19 +223,26 @@ fn play(seed: u64, size: Size) {
   secret = copy rng.choice(user.answers) else panic("every size has an answer")
   clues = all_clues(size)
   true_clues = clues.filter(clue => secret.fits(clue))
-  for _ in 0..40 {
+  any_marks = all_marks(size)
+  for _ in 0..60 {
     numbers = user.clues.keys()
     false_numbers = numbers.filter(number => not secret.fits(user.clues[number]))
-    match rng.below(12) {
+    marks = if rng.below(2) == 0 { user.grid.keys() } else { any_marks }
+    match rng.below(20) {
       0..=2 => if rng.choice(true_clues) is some(clue) { user.add(clue) }
       3 => if rng.choice(clues) is some(clue) { user.add(clue) }
       4 => if rng.choice(numbers) is some(number) { user.add(copy user.clues[number]) }
       5 | 6 => if rng.choice(numbers) is some(number) { user.withdraw(number) }
       7..=9 => if rng.choice(false_numbers) is some(number) { user.withdraw(number) }
       10 => if size >= 3 and false_numbers.is_empty() { user.add_mutual_neighbors() }
+      11..=14 => for _ in 0..=rng.below(3 * size) { user.take_hint() }
+      15 | 16 => if rng.choice(marks) is some(mark) { user.mark(mark) }
+      17 | 18 => if rng.choice(marks) is some(mark) { user.ask_why(mark) }
       else => user.look()
     }
   }
+
+  user.look()
 }
 
 test "whatever the history, all that's printed is right" (seed: u64) {

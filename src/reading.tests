@@ -36,8 +36,12 @@ pub fn clue_text(clue: Clue) -> Text {
   }
 }
 
+pub fn mark_text(mark: Mark) -> Text {
+  "{name(mark.first)} is {if mark.is_tick { "" } else { "not " }}{with_or_in(mark.second)}"
+}
+
 // Reads a line such as "p0 is not with a1, a2".
-pub fn marks_in(text: Str) -> List<Mark> {
+fn marks_in(text: Str) -> List<Mark> {
   words = text.words().map(word => "{word.trim_suffix(",")}")
   is_tick = words[2] != "not"
   others = words[if is_tick { 3 } else { 4 }..]
@@ -69,4 +73,22 @@ pub fn drawn(size: Size, lines: [Text]) -> Set<Mark> {
   }
 
   marks
+}
+
+// A hint, or one step of a `why`.
+pub data Step { gives: Mark, reason: Text, needs: Set<Mark> }
+
+// `label` gives the start of each step's first line, from its position.
+pub fn steps_in(lines: [Text], label: fn(Int) -> Text) -> List<Step> {
+  var steps = List<Step>(), rest = lines
+  while not rest.is_empty() {
+    heading = rest[0].strip_prefix("{label(steps.size)} ") else panic("not a step: {rest[0]}")
+    [gives] = marks_in(heading) else panic("a step gives one mark")
+    reason = rest[1].strip_prefix("  reason: ") else panic("not a reason: {rest[1]}")
+    using_count = rest[2..].find_where(line => not line.starts_with("  using: ")) else rest.size - 2
+    steps.push(Step { gives, reason, needs: listed(rest[..2 + using_count], "using:") })
+    rest = rest[2 + using_count..]
+  }
+
+  steps
 }
