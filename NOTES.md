@@ -35,7 +35,8 @@
 - A clue that causes a contradiction is kept. One set of clues is blamed at a time, and none of them
   can be left out without losing the clash (or, if there was no clash, allowing an answer).
 - During a contradiction, there are no hints, nothing can be marked, and the grid's changes aren't
-  listed. When it ends, the changes since the last good grid are. Almost anything follows from a
-  contradiction, so a mark may stay on the sheet until then, even if its clue was withdrawn.
+  listed. When it ends, the changes since the last good grid are, with `=` for each mark that's still
+  there though it relied on a clue that has gone since. Almost anything follows from a contradiction,
+  so a mark may stay on the sheet until then, even if its clue was withdrawn.
 - The old helper has no ticks, so the two grids are compared by their crosses.
 - Nothing is saved between runs.

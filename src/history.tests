@@ -14,9 +14,10 @@ type User {
   quiet_script: Script,  // This gets the same lines.
   clues: Map<Int, Clue> = Map(),
   last_number: Int = 0,
-  grid: Set<Mark>,            // As the lists of changes have told it.
+  grid: Set<Mark>,  // As the lists of changes have told it.
+  relied_on: Map<Mark, List<Int>> = Map(),  // The clues that `why` named for each of those marks.
   blame: List<Text>? = none,  // The report of the contradiction, while there is one.
-  sheet: Set<Mark> = Set(),   // The hints and accepted marks, less those that were rubbed off.
+  sheet: Set<Mark> = Set(),  // The hints and accepted marks, less those that were rubbed off.
 }
 
 fn puzzle_of(size: Size, clues: [Clue]) -> Puzzle {
@@ -109,9 +110,18 @@ fn User.read_lists(edit self, lines: [Text]) {
   expect lines.size == 1 or not lines.has("  The grid is unchanged.")
   expect listed(lines, "+") == now.difference(@grid)
   expect listed(lines, "-") == @grid.difference(now)
-  expect now.intersection(@grid).has_all(listed(lines, "="))
+
+  doubted = @relied_on.filter((_, numbers) => numbers.any(number => not @clues.has(number)))
+  expect listed(lines, "=") == now.intersection(Set.of(doubted.keys()))
+  @relied_on.clear()
+  for mark in now { @relied_on[mark] = @clues_behind(mark) }
   @grid = now
   @blame = none
+}
+
+fn User.clues_behind(edit self, mark: Mark) -> List<Int> {
+  @script.run("why {mark_text(mark)}")
+    .filter_map(line => (try line.strip_prefix("  reason: clue ")).cut(':').0.to_int())
 }
 
 // The step follows from the marks and the clue that it names, and its reason describes it.

@@ -1,4 +1,5 @@
 // The commands on one puzzle. Every change goes to both the new grid and the old helper.
+import ./changes { Changes, Tracker }
 import ./conflict
 import ./marks { Clue, Mark, cross, tick }
 import ./old_helper { Helper }
@@ -16,7 +17,7 @@ pub type Session {
   helper: Helper,
   puzzle: Puzzle,
   last_number: Int = 0,  // Numbers are never used again, so that an old one can't name a new clue.
-  reported: Set<Mark>,  // The grid as of the last list of changes.
+  tracker: Tracker,
   blamed: List<Int>? = none,  // The clues behind the contradiction, while there is one.
   pub readonly have_grids_differed: Bool = false,
 }
@@ -27,7 +28,7 @@ pub fn Session.new(take names: Names, is_quiet: Bool = false) -> Session {
   }
 
   puzzle = Puzzle.new(names.people.size)
-  Session { names, is_quiet, helper, reported: puzzle.grid.marks(), puzzle }
+  Session { names, is_quiet, helper, tracker: Tracker.new(puzzle.grid), puzzle }
 }
 
 // Carries out a command, and returns the lines to print.
@@ -72,7 +73,7 @@ fn Session.add(edit self, clue: Clue) -> List<Text> {
   @helper.add(@last_number, clue)
   @blamed = conflict.find(@puzzle)
   var lines: List<Text> = ["Added {@numbered(@last_number)}"]
-  lines + @report_change([])
+  lines + @report_change()
 }
 
 fn Session.withdraw(edit self, number: Int) -> List<Text> {
@@ -80,9 +81,10 @@ fn Session.withdraw(edit self, number: Int) -> List<Text> {
   sheet_before = @puzzle.sheet
   survivors = @puzzle.withdraw(number)
   @helper.withdraw(number)
+  @tracker.note_withdrawal(@puzzle.grid, survivors)
   if @blamed is not none { @blamed = conflict.find(@puzzle) }
   erased = sheet_before.difference(@puzzle.sheet).keys()
-  lines + @report_change(survivors) + @labeled("Rubbed off the sheet:", erased)
+  lines + @report_change() + @labeled("Rubbed off the sheet:", erased)
 }
 
 fn Session.numbered(self, number: Int) -> Text {
@@ -93,11 +95,11 @@ fn Session.labeled(self, label: Str, marks: [Mark]) -> List<Text> {
   @names.list(marks).map(line => "  {label} {line}")
 }
 
-fn Session.report_change(edit self, survivors: [Mark]) -> List<Text> {
+fn Session.report_change(edit self) -> List<Text> {
   differences = @compare_grids()
 
   // Almost anything follows from a contradiction, so changes aren't listed until it's gone.
-  lines = @contradiction() else @grid_changes(survivors)
+  lines = @contradiction() else @grid_changes()
   lines + differences
 }
 
@@ -107,14 +109,12 @@ fn Session.contradiction(self) -> List<Text>? {
   lines + numbers.map(number => "  {@numbered(number)}")
 }
 
-fn Session.grid_changes(edit self, survivors: [Mark]) -> List<Text> {
+fn Session.grid_changes(edit self) -> List<Text> {
   if @is_quiet { return [] }
 
-  before = replace(edit @reported, @puzzle.grid.marks())
-  lines = @labeled("+", @reported.difference(before).keys())
-    + @labeled("-", before.difference(@reported).keys())
-    + @labeled("=", survivors.filter(mark => before.has(mark)))
-
+  Changes { added, removed, rescued } = @tracker.catch_up(@puzzle.grid)
+  lines =
+    @labeled("+", added.keys()) + @labeled("-", removed.keys()) + @labeled("=", rescued.keys())
   if lines.is_empty() { ["  The grid is unchanged."] } else { lines }
 }
 

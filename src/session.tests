@@ -78,6 +78,20 @@ test "a contradiction names its clues, and withdrawing one picks up from the las
   expect not session.have_grids_differed
 }
 
+test "a mark that found another reason during a contradiction is listed when that ends" {
+  // The second reason comes either before the first one goes, or after the mark has gone with it.
+  changes = each(["add Ann is not in red", "withdraw 1"], ["withdraw 1", "add Ann is not in red"])
+  var session =
+    session_after(["add Ann is not in red", "add Cy is with dog", "add Cy is not with dog"])
+
+  for line in changes { expect session.say(line).contains("Contradiction!") }
+  expect session.say("withdraw 3") == """
+    Withdrew clue 3: Cy is not with dog
+      = Ann is not in red
+    """
+  expect session.say("add Cy is with dog").ends_with("The grid is unchanged.")
+}
+
 test "hints start from a blank sheet, and build on each other" {
   var session = session_after(["add Ann is with dog", "add dog is in red"])
   expect session.say("hint") == "Hint: Ann is with dog\n  reason: clue 1: Ann is with dog"
