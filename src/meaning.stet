@@ -57,6 +57,10 @@ pub spec fn Answer.fits(self, clue: Clue) -> Bool {
   }
 }
 
+pub spec fn Answer.solves(self, size: Int, clues: Map<Int, Clue>) -> Bool {
+  @has_size(size) and every _, clue in clues { @fits(clue) }
+}
+
 pub spec fn Answer.shows(self, mark: Mark) -> Bool {
   (@home(mark.first) == @home(mark.second)) == mark.is_tick
 }

@@ -1,13 +1,27 @@
 // Counts a puzzle's answers by trial and error. The rules take one step at a time, so they can miss
 // a contradiction, such as three people who have only two pets between them.
 import ./marks { Clue, Kind, Thing, cross, things }
-import ./puzzle { Puzzle }
+import ./meaning { Answer }
+import ./puzzle { Puzzle, marks_are_true }
 
 // A row or a column of the grid, which asks which of that kind the thing is with.
 data Question { thing: Thing, kind: Kind }
 
 // Stops counting at `enough`. The puzzle ends with the clues that it began with.
 pub fn count_answers(edit puzzle: Puzzle, enough: Int) -> Int {
+  claim puzzle.size == old puzzle.size and puzzle.clues == old puzzle.clues
+
+  // It never misses every answer.
+  claim every answer: Answer {
+    if enough > 0 and answer.solves(old puzzle.size, old puzzle.clues) { result > 0 }
+  }
+
+  prove every answer: Answer {
+    if answer.solves(puzzle.size, puzzle.clues) { not puzzle.has_clash() }
+  } by {
+    marks_are_true(puzzle, answer)
+  }
+
   if puzzle.has_clash() { return 0 }
 
   // A question gains weight for each clue about it, and for each clash that it causes. Otherwise a
@@ -22,12 +36,47 @@ pub fn count_answers(edit puzzle: Puzzle, enough: Int) -> Int {
 
 // Each guess is added as a clue, under a number below those in use, and is then withdrawn.
 fn count_by_guessing(edit puzzle: Puzzle, enough: Int, edit weights: Map<Question, Int>) -> Int {
+  claim puzzle.size == old puzzle.size and puzzle.clues == old puzzle.clues
+  claim result >= 0
+  claim every answer: Answer {
+    if enough > 0 and answer.solves(old puzzle.size, old puzzle.clues) { result > 0 }
+  }
+
   question = hardest_question(puzzle, weights) else return 1
   number = (puzzle.clues.keys().min() else 0) - 1
   var found = 0
-  for guess in choices(puzzle, question) {
+  guesses = choices(puzzle, question)
+  prove every answer: Answer {
+    if answer.solves(puzzle.size, puzzle.clues) {
+      any guess in guesses { answer.fits(:together(question.thing, guess)) }
+    }
+  } by {
+    marks_are_true(puzzle, answer)
+    housemate = answer.housemate(question.thing, question.kind)
+    prove not answer.shows(cross(question.thing, housemate))
+    prove guesses.has(housemate)
+  }
+
+  for at, guess in guesses {
+    invariant puzzle.size == old puzzle.size and puzzle.clues == old puzzle.clues
+    invariant found >= 0
+    invariant every answer: Answer {
+      if enough > 0 and found == 0 and answer.solves(old puzzle.size, old puzzle.clues) {
+        every tried in guesses[..at] { not answer.fits(:together(question.thing, tried)) }
+      }
+    }
+
     if found == enough { break }
     puzzle.add(number, :together(question.thing, guess))
+    prove every answer: Answer {
+      if answer.solves(old puzzle.size, old puzzle.clues)
+          and answer.fits(:together(question.thing, guess)) {
+        answer.solves(puzzle.size, puzzle.clues) and not puzzle.has_clash()
+      }
+    } by {
+      marks_are_true(puzzle, answer)
+    }
+
     if puzzle.has_clash() {
       weights.increment(question)
     } else {
@@ -41,12 +90,21 @@ fn count_by_guessing(edit puzzle: Puzzle, enough: Int, edit weights: Map<Questio
 }
 
 fn choices(puzzle: Puzzle, question: Question) -> List<Thing> {
+  claim every other: Thing {
+    result.has(other)
+      == (other.kind == question.kind
+        and other.index < puzzle.size
+        and not puzzle.grid.has(cross(question.thing, other)))
+  }
+
   things(question.kind, puzzle.size)
     .filter(other => not puzzle.grid.has(cross(question.thing, other)))
 }
 
 // The open question that has the most weight for each of its choices.
 fn hardest_question(puzzle: Puzzle, weights: Map<Question, Int>) -> Question? {
+  claim if result is some(question) { question.thing.index < puzzle.size }
+
   var open = List<(Question, F64)>()
   for thing in Kind.all.flat_map(kind => things(kind, puzzle.size)) {
     for kind in Kind.all {
