@@ -1,35 +1,83 @@
 // Finds the clues behind a contradiction.
-import ./puzzle { Puzzle }
+import ./marks { Clue }
+import ./meaning { Answer }
+import ./puzzle { Puzzle, marks_are_true }
 import ./search
+
+// These are all numbers of the puzzle's clues, and every answer breaks one of them.
+pub spec fn cannot_all_be_true(puzzle: Puzzle, numbers: [Int]) -> Bool {
+  (every number in numbers { puzzle.clues.has(number) }) and every answer: Answer {
+    not answer.has_size(puzzle.size) or any number in numbers {
+      puzzle.clues.get(number) is some(clue) and not answer.fits(clue)
+    }
+  }
+}
 
 // The numbers of some clues that can't all be true, or none if the puzzle has an answer.
 pub fn find(puzzle: Puzzle) -> List<Int>? {
+  claim if result is some(numbers) { cannot_all_be_true(puzzle, numbers) }
+  claim if puzzle.has_clash() { result is not none }
+
   if puzzle.has_clash() { return behind_clash(puzzle) }
 
   var trial = copy puzzle
-  if search.count_answers(edit trial, 1) > 0 { return none }
-  without_spare_clues(trial, (edit fewer) => search.count_answers(edit fewer, 1) == 0)
+  if not is_impossible(edit trial, :search) { return none }
+  without_spare_clues(trial, :search)
 }
 
 // The numbers of some clues that lead to a clash, but wouldn't if any one were left out.
 fn behind_clash(puzzle: Puzzle) -> List<Int> {
+  claim cannot_all_be_true(puzzle, result)
+
   mark = puzzle.grid.trail.clash() else panic("the puzzle has a clash")
   steps = puzzle.grid.trail.steps_behind([mark, mark.opposite()])
   var suspects = Puzzle.new(puzzle.size)
   for number, clue in puzzle.clues {
+    invariant suspects.size == puzzle.size
+    invariant every kept, its_clue in suspects.clues { puzzle.clues.get(kept) == its_clue }
+
     if steps.any(step => step.basis == :clue(number)) { suspects.add(number, clue) }
   }
 
-  if not suspects.has_clash() { panic("the reasons for a clash lead to it again") }
+  if not is_impossible(edit suspects, :clash) { panic("the reasons for a clash lead to it again") }
 
   // The recorded reasons may have gone the long way round, through clues that weren't needed.
-  without_spare_clues(suspects, (edit trial) => trial.has_clash())
+  without_spare_clues(suspects, :clash)
 }
 
-fn without_spare_clues(take suspects: Puzzle, is_impossible: fn(edit Puzzle) -> Bool) -> List<Int> {
+// The ways to show that some clues have no answer. A clash is quick to look for, but may not come.
+type Evidence = clash | search
+
+spec fn has_no_answer(puzzle: Puzzle) -> Bool {
+  every answer: Answer { not answer.solves(puzzle.size, puzzle.clues) }
+}
+
+fn is_impossible(edit puzzle: Puzzle, evidence: Evidence) -> Bool {
+  claim puzzle.size == old puzzle.size and puzzle.clues == old puzzle.clues
+  claim if result { has_no_answer(puzzle) }
+
+  prove every answer: Answer {
+    if answer.solves(puzzle.size, puzzle.clues) { not puzzle.has_clash() }
+  } by {
+    marks_are_true(puzzle, answer)
+  }
+
+  match evidence {
+    :clash => puzzle.has_clash()
+    :search => search.count_answers(edit puzzle, 1) == 0
+  }
+}
+
+fn without_spare_clues(take suspects: Puzzle, evidence: Evidence) -> List<Int> {
+  proved require has_no_answer(suspects)
+  claim cannot_all_be_true(old suspects, result)
+
   for MapEntry { key: number, value: clue } in suspects.clues.entry_list() {
+    invariant suspects.size == old suspects.size and has_no_answer(suspects)
+    invariant every kept, its_clue in suspects.clues { (old suspects.clues).get(kept) == its_clue }
+
     _ = suspects.withdraw(number)
-    if not is_impossible(edit suspects) { suspects.add(number, clue) }
+    if not is_impossible(edit suspects, evidence) { suspects.add(number, clue) }
   }
 
   suspects.clues.keys()
