@@ -1,8 +1,9 @@
 // The commands on one puzzle. Every change goes to both the new grid and the old helper.
 import ./changes { Changes, Tracker }
-import ./conflict
+import ./comparison
+import ./conflict { cannot_all_be_true }
 import ./marks { Clue, Mark, cross, tick }
-import ./old_helper { Helper }
+import ./old_helper { Helper, OldHelper }
 import ./puzzle { Puzzle }
 import ./rules { Rule }
 import ./search
@@ -21,6 +22,15 @@ pub type Session {
   blamed: List<Int>? = none,  // The clues behind the contradiction, while there is one.
   pub readonly have_grids_differed: Bool = false,
 }
+  // However clues come and go, the ones that are blamed are still here, and can't all be true.
+  claim if @blamed is some(numbers) { cannot_all_be_true(@puzzle, numbers) }
+
+  // A new clue's number is above every one that has been given.
+  claim every number, _ in @puzzle.clues { number <= @last_number }
+  claim every method { @last_number >= old @last_number }
+
+  // A difference between the grids is never forgotten.
+  claim every method { @have_grids_differed or not old @have_grids_differed }
 
 pub fn Session.new(take names: Names, is_quiet: Bool = false) -> Session {
   helper = Helper.open(names.people + names.pets + names.houses) catch e {
@@ -33,6 +43,32 @@ pub fn Session.new(take names: Names, is_quiet: Bool = false) -> Session {
 
 // Carries out a command, and returns the lines to print.
 pub fn Session.run(edit self, command: Str, rest: Str) -> List<Text> {
+  // The old helper gets each addition and withdrawal that the puzzle does, and no others.
+  claim every number, clue in @puzzle.clues {
+    (old @puzzle.clues).get(number) == clue or OldHelper.add(number: number, clue: clue) called
+  }
+
+  claim every number, _ in old @puzzle.clues {
+    @puzzle.clues.has(number) or OldHelper.withdraw(number: number) called
+  }
+
+  claim every OldHelper.add(_, number, clue) returned _ {
+    not (old @puzzle.clues).has(number) and @puzzle.clues.get(number) == clue
+  }
+
+  claim every OldHelper.withdraw(_, number) returned _ {
+    (old @puzzle.clues).has(number) and not @puzzle.clues.has(number)
+  }
+
+  claim OldHelper.add.calls.size + OldHelper.withdraw.calls.size <= 1
+
+  // After each one, the grids are compared, and a difference is noted.
+  claim after OldHelper.add returned _ { OldHelper.ruled_out called }
+  claim after OldHelper.withdraw returned _ { OldHelper.ruled_out called }
+  claim every OldHelper.ruled_out returned pairs {
+    @have_grids_differed == (old @have_grids_differed or not comparison.agree(@puzzle.grid, pairs))
+  }
+
   match (command, rest) {
     ("add", _) => @add(@checked(rest))
     ("withdraw", _) => @withdraw(@clue_number(rest))
@@ -68,6 +104,8 @@ fn Session.clue_number(self, text: Str) -> Int {
 }
 
 fn Session.add(edit self, clue: Clue) -> List<Text> {
+  claim @last_number == old @last_number + 1 and @puzzle.clues.get(@last_number) == clue
+
   @last_number += 1
   @puzzle.add(@last_number, clue)
   @helper.add(@last_number, clue)
@@ -118,13 +156,11 @@ fn Session.grid_changes(edit self) -> List<Text> {
   if lines.is_empty() { ["  The grid is unchanged."] } else { lines }
 }
 
-// The old helper has no ticks, so only the crosses can be compared.
 fn Session.compare_grids(edit self) -> List<Text> {
-  theirs = Set.of(@helper.ruled_out().map(((a, b)) => cross(a, b)))
-  ours = @puzzle.grid.marks().filter(mark => not mark.is_tick)
-  if ours != theirs { @have_grids_differed = true }
-  @labeled("Only in the old helper's grid:", theirs.difference(ours).keys())
-    + @labeled("Only in the new grid:", ours.difference(theirs).keys())
+  difference = comparison.of(@puzzle.grid, @helper.ruled_out())
+  if not difference.is_empty() { @have_grids_differed = true }
+  @labeled("Only in the old helper's grid:", difference.only_old.keys())
+    + @labeled("Only in the new grid:", difference.only_new.keys())
 }
 
 fn Session.list_clues(self) -> List<Text> {

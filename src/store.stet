@@ -21,7 +21,11 @@ pub fn Store.new(take rules: List<Rule>) -> Store {
 
 pub fn Store.has(self, mark: Mark) -> Bool { @trail.has(mark) }
 
-pub fn Store.marks(self) -> Set<Mark> { Set.of(@trail.places.keys()) }
+pub fn Store.marks(self) -> Set<Mark> {
+  claim every mark: Mark { result.has(mark) == @has(mark) }
+
+  Set.of(@trail.places.keys())
+}
 
 pub fn Store.add(edit self, rules: [Rule]) {
   claim @rules == old @rules + rules
