@@ -59,8 +59,38 @@ pub fn Trail.clash(self) -> Mark? {
 
 // The steps that these marks rely on, in the order that they were taken.
 pub fn Trail.steps_behind(self, marks: [Mark]) -> List<Rule> {
+  claim every step in result { @steps.has(step) }
+
+  // Each of the marks is reached, if it's in the trail.
+  claim every mark in marks {
+    not @has(mark) or any step in result { step.gives == mark }
+  }
+
+  // A step uses only marks that the steps before it gave.
+  claim every at, step in result {
+    every need in step.needs {
+      any earlier in result[..at] { earlier.gives == need }
+    }
+  }
+
   var wanted = Set.of(marks), found = List<Rule>()
-  for step in reverse @steps {
+  for at, step in reverse @steps {
+    invariant every mark in marks { wanted.has(mark) }
+    invariant every kept in found {
+      @places.get(kept.gives) is some(place)
+        and place >= at
+        and @steps[place] == kept
+        and every need in kept.needs { wanted.has(need) }
+    }
+
+    invariant every later in at..@steps.size {
+      not wanted.has(@steps[later].gives) or found.has(@steps[later])
+    }
+
+    invariant every j in 0..found.size {
+      every i in 0..j { @places[found[i].gives] > @places[found[j].gives] }
+    }
+
     if not wanted.has(step.gives) { continue }
     wanted.extend(step.needs)
     found.push(step)
