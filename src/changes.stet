@@ -24,6 +24,15 @@ pub fn Tracker.note_withdrawal(edit self, grid: Store, survivors: [Mark]) {
 }
 
 pub fn Tracker.catch_up(edit self, grid: Store) -> Changes {
+  // Someone who follows the lists always has the grid.
+  claim every mark: Mark {
+    @listed.has(mark) == grid.has(mark)
+      and result.added.has(mark) == (grid.has(mark) and not (old @listed).has(mark))
+      and result.removed.has(mark) == ((old @listed).has(mark) and not grid.has(mark))
+  }
+
+  claim every mark in result.rescued { (old @listed).has(mark) and grid.has(mark) }
+
   before = replace(edit @listed, grid.marks())
   doubted = replace(edit @doubted, Set())
   Changes {

@@ -32,7 +32,15 @@ pub type Session {
   // A difference between the grids is never forgotten.
   claim every method { @have_grids_differed or not old @have_grids_differed }
 
+spec fn is_up_to_date(session: Session) -> Bool {
+  session.is_quiet or session.blamed is not none or every mark: Mark {
+    session.tracker.listed.has(mark) == session.puzzle.grid.has(mark)
+  }
+}
+
 pub fn Session.new(take names: Names, is_quiet: Bool = false) -> Session {
+  claim if succeeds { is_up_to_date(result) }
+
   helper = Helper.open(names.people + names.pets + names.houses) catch e {
     fail Refusal { message: e.message }
   }
@@ -68,6 +76,9 @@ pub fn Session.run(edit self, command: Str, rest: Str) -> List<Text> {
   claim every OldHelper.ruled_out returned pairs {
     @have_grids_differed == (old @have_grids_differed or not comparison.agree(@puzzle.grid, pairs))
   }
+
+  // The lists of changes only fall behind the grid during a contradiction.
+  claim if is_up_to_date(old self) { is_up_to_date(self) }
 
   match (command, rest) {
     ("add", _) => @add(@checked(rest))
