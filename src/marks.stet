@@ -21,6 +21,21 @@ pub type Clue =
   | next_to(Thing, Thing)
   | left_of(Thing, Thing)  // The first is anywhere to the left of the second.
 
+// Whether it's about things that exist, and could be true or false. The checker gives no others.
+pub fn Clue.makes_sense(self, size: Size) -> Bool {
+  match self {
+    :together(a, b) | :apart(a, b) => is_cell(size, a, b)
+    :either(a, b, c) => is_cell(size, a, b) and is_cell(size, a, c)
+    :next_to(a, b) | :left_of(a, b) =>
+      a.index < size and b.index < size and (a.kind != :house or b.kind != :house)
+  }
+}
+
+// Whether the grid has a cell for these two.
+pub fn is_cell(size: Size, a: Thing, b: Thing) -> Bool {
+  a.kind != b.kind and a.index < size and b.index < size
+}
+
 // A tick says that two things are with each other, and a cross rules that out. Make one with `tick`
 // or `cross`, which put a person before a pet and a pet before a house, so that each cell of the
 // grid has only one spelling.

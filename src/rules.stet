@@ -1,7 +1,8 @@
 // Every step of reasoning that the command can take, spelled out as "these marks give that one".
 // A rule never needs a mark to be absent, so the order of the steps can't change where they end.
-import ./marks { Clue, Kind, Mark, Thing, cross, things, tick }
+import ./marks { Clue, Kind, Mark, Thing, cross, is_cell, things, tick }
 import ./meaning { Answer }
+import ./trail { Trail }
 
 pub type Basis =
   | clue(Int)  // The clue with this number says so.
@@ -120,6 +121,15 @@ pub fn of_clue(size: Size, number: Int, clue: Clue) -> List<Rule> {
 
   claim every rule in result { rule.basis == :clue(number) }
 
+  // They're strong enough that a full grid can't break the clue and obey them.
+  claim every answer: Answer {
+    every trail: Trail {
+      if clue.makes_sense(size) and trail.spells_out(size, answer) and trail.obeys_all(result) {
+        answer.fits(clue)
+      }
+    }
+  }
+
   basis = Basis.clue(number)
   match clue {
     :together(a, b) => [Rule { basis, needs: [], gives: tick(a, b) }]
@@ -135,6 +145,10 @@ fn of_choice(size: Size, basis: Basis, a: Thing, b: Thing, c: Thing) -> List<Rul
     if answer.has_size(size) and answer.fits(:either(a, b, c)) {
       every rule in result { rule.holds_in(answer) }
     }
+  }
+
+  claim every trail: Trail {
+    if trail.obeys_all(result) and trail.has(cross(a, b)) { trail.has(tick(a, c)) }
   }
 
   var rules: List<Rule> = [
@@ -187,6 +201,18 @@ fn of_neighbors(
     }
   }
 
+  claim every answer: Answer {
+    every trail: Trail {
+      if trail.spells_out(size, answer)
+          and trail.obeys_all(result)
+          and a.index < size
+          and b.index < size {
+        (a.kind == :house or is_placed(answer, a, b, b_side))
+          and (b.kind == :house or is_placed(answer, b, a, a_side))
+      }
+    }
+  }
+
   var rules = List<Rule>()
   if a.kind != b.kind { rules.push(Rule { basis, needs: [], gives: cross(a, b) }) }
   rules + of_placing(size, basis, a, b, b_side) + of_placing(size, basis, b, a, a_side)
@@ -200,13 +226,39 @@ fn of_placing(size: Size, basis: Basis, thing: Thing, neighbor: Thing, side: Sid
     }
   }
 
+  claim every answer: Answer {
+    every trail: Trail {
+      if trail.spells_out(size, answer)
+          and trail.obeys_all(result)
+          and thing.index < size
+          and neighbor.index < size {
+        thing.kind == :house or is_placed(answer, thing, neighbor, side)
+      }
+    }
+  }
+
   var rules = List<Rule>()
   if thing.kind == :house { return rules }
 
-  for house in things(:house, size) {
+  houses = things(:house, size)
+  for at, house in houses {
+    invariant every answer: Answer {
+      every trail: Trail {
+        if trail.spells_out(size, answer) and trail.obeys_all(rules) and neighbor.index < size {
+          every done in houses[..at] {
+            is_placed(answer, done, neighbor, side) or trail.has(cross(thing, done))
+          }
+        }
+      }
+    }
+
     if no_room(size, house, neighbor, side) is some(needs) {
       rules.push(Rule { basis, needs, gives: cross(thing, house) })
     }
+  }
+
+  prove every answer: Answer {
+    if answer.has_size(size) and thing.index < size { houses.has(answer.housemate(thing, :house)) }
   }
 
   rules
@@ -220,6 +272,17 @@ fn no_room(size: Size, house: Thing, neighbor: Thing, side: Side) -> List<Mark>?
         and is_placed(answer, house, neighbor, side)
         and result is some(needs) {
       any need in needs { not answer.shows(need) }
+    }
+  }
+
+  claim every answer: Answer {
+    every trail: Trail {
+      if trail.spells_out(size, answer)
+          and house.kind == :house
+          and neighbor.index < size
+          and not is_placed(answer, house, neighbor, side) {
+        result is some(needs) and every need in needs { trail.has(need) }
+      }
     }
   }
 

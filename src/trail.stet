@@ -1,6 +1,6 @@
 // Marks in the order that they were made, each with the rule that made it. A rule can only use
 // marks that came before, so two marks can never be each other's reason.
-import ./marks { Mark }
+import ./marks { Mark, Thing, cross, is_cell, tick }
 import ./meaning { Answer }
 import ./rules { Rule }
 
@@ -20,6 +20,22 @@ pub fn Trail.has(self, mark: Mark) -> Bool { @places.has(mark) }
 
 pub spec fn Trail.obeys(self, rule: Rule) -> Bool {
   if every need in rule.needs { @places.has(need) } { @places.has(rule.gives) } else { true }
+}
+
+pub spec fn Trail.obeys_all(self, rules: [Rule]) -> Bool {
+  every rule in rules { @obeys(rule) }
+}
+
+// Every cell is filled in as this answer has it.
+pub spec fn Trail.spells_out(self, size: Size, answer: Answer) -> Bool {
+  answer.has_size(size) and every a: Thing {
+    every b: Thing {
+      if is_cell(size, a, b) {
+        @has(tick(a, b)) == (answer.home(a) == answer.home(b))
+          and @has(cross(a, b)) == (answer.home(a) != answer.home(b))
+      }
+    }
+  }
 }
 
 // Takes the step if it has all that it needs and gives a new mark, and says whether it did.

@@ -11,6 +11,24 @@ test "the checker reads back every clue as it's printed" {
   for clue in all_clues(3) { expect helper.check(sample_names().clue(clue)) == clue }
 }
 
+test "the checker accepts just the model's clues, and they all make sense" {
+  helper = Helper.open(samples.names)
+  everything = Kind.all.flat_map(kind => things(kind, 3))
+  var accepted = Set<Clue>()
+  for a in everything {
+    for b in everything {
+      var clues: List<Clue> = [:together(a, b), :apart(a, b), :next_to(a, b), :left_of(a, b)]
+      for c in everything { clues.push(:either(a, b, c)) }
+      for clue in clues {
+        accepted.add(helper.check(sample_names().clue(clue)) catch _ { continue })
+      }
+    }
+  }
+
+  expect accepted == Set.of(all_clues(3))
+  expect accepted.all(clue => clue.makes_sense(3))
+}
+
 test "marks are listed by row, with the ticks first" {
   marks = [cross(ann, owl), cross(red, ann), tick(ben, blue), cross(ann, dog)]
   expect sample_names().list(marks)
