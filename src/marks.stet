@@ -6,6 +6,7 @@ pub type Kind = person | pet | house
 pub data Thing { kind: Kind, index: Size }
 
 pub fn things(kind: Kind, size: Size) -> List<Thing> {
+  claim result.size == size
   claim every thing: Thing {
     result.has(thing) == (thing.kind == kind and thing.index < size)
   }

@@ -2,6 +2,7 @@
 import ./marks { Clue, Mark }
 import ./meaning { Answer }
 import ./rules { Rule }
+import ./solution { has_no_choices }
 import ./store { Store }
 import ./trail
 
@@ -13,6 +14,12 @@ pub type Puzzle {
 }
   // The sheet never keeps a mark that the grid has lost.
   claim every mark in @sheet { @grid.has(mark) }
+
+  claim every _, clue in @clues { clue.makes_sense(@size) }
+
+  // Its rules have been listed once, so a proof needn't fear that there are too many to list.
+  claim rules.of_grid(@size) returns _
+  claim every number, clue in @clues { rules.of_clue(@size, number, clue) returns _ }
 
   // The grid has all the rules of the clues that are here, and none of a clue that isn't.
   claim every rule in rules.of_grid(@size) { @grid.rules.has(rule) }
@@ -39,7 +46,7 @@ pub fn Puzzle.new(size: Size) -> Puzzle {
 pub fn Puzzle.has_clash(self) -> Bool { @grid.trail.clash() is not none }
 
 pub fn Puzzle.add(edit self, number: Int, clue: Clue) {
-  require not @clues.has(number)
+  require not @clues.has(number), clue.makes_sense(@size)
 
   claim @size == old @size and @clues.get(number) == clue
   claim every other: Int {
@@ -137,4 +144,25 @@ pub proof fn marks_are_true(puzzle: Puzzle, answer: Answer) {
   prove every rule in puzzle.grid.rules { rule.holds_in(answer) }
 
   trail.first_steps_are_true(puzzle.grid.trail, answer, puzzle.grid.trail.steps.size)
+}
+
+pub spec fn Puzzle.has_answer(self) -> Bool {
+  any answer: Answer { answer.solves(@size, @clues) }
+}
+
+// The rules may stop short on a grid that has choices left, but never let a full one break a clue.
+pub proof fn full_grid_has_an_answer(puzzle: Puzzle) {
+  require not puzzle.has_clash(), has_no_choices(puzzle.grid.trail, puzzle.size)
+
+  claim puzzle.has_answer()
+
+  prove puzzle.grid.trail.obeys_all(rules.of_grid(puzzle.size))
+
+  solution.finished_grid_is_an_answer(puzzle.grid.trail, puzzle.size)
+  answer = solution.answer_in(puzzle.grid.trail, puzzle.size)
+  prove every number, clue in puzzle.clues { answer.fits(clue) } by {
+    prove puzzle.grid.trail.obeys_all(rules.of_clue(puzzle.size, number, clue))
+  }
+
+  prove answer.solves(puzzle.size, puzzle.clues)
 }

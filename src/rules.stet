@@ -17,6 +17,34 @@ pub spec fn Rule.holds_in(self, answer: Answer) -> Bool {
   answer.shows(@gives) or any need in @needs { not answer.shows(need) }
 }
 
+// This is as much of the grid's rules as it takes to show that a full grid is an answer.
+pub spec fn has_drawn_conclusions(trail: Trail, size: Size) -> Bool {
+  every a: Thing {
+    every b: Thing {
+      if is_cell(size, a, b) {
+        ticks_if_last(trail, size, a, b) and shares_ticks(trail, size, a, b)
+      }
+    }
+  }
+}
+
+spec fn ticks_if_last(trail: Trail, size: Size, a: Thing, b: Thing) -> Bool {
+  trail.has(tick(a, b)) or any rival: Thing {
+    rival.kind == b.kind and rival.index < size and rival != b and not trail.has(cross(a, rival))
+  }
+}
+
+spec fn shares_ticks(trail: Trail, size: Size, a: Thing, b: Thing) -> Bool {
+  every c: Thing {
+    if is_cell(size, a, c)
+        and c.kind != b.kind
+        and trail.has(tick(a, b))
+        and trail.has(tick(b, c)) {
+      trail.has(tick(a, c))
+    }
+  }
+}
+
 // The rules that hold in any puzzle with `size` things of each kind. The simplest come first, so
 // that they're the ones that get recorded as reasons.
 pub fn of_grid(size: Size) -> List<Rule> {
@@ -27,23 +55,67 @@ pub fn of_grid(size: Size) -> List<Rule> {
   }
 
   claim every rule in result { rule.basis is not :clue(_) }
+  claim size <= 1 << 48
+
+  claim every trail: Trail {
+    if trail.obeys_all(result) { has_drawn_conclusions(trail, size) }
+  }
 
   pairs = all_pairs(size)
   var rules = List<Rule>()
   for (a, b) in pairs { rules.append(taken(size, a, b)) }
-  for (a, b) in pairs { rules.push(last_left(size, a, b)) }
-  for (a, b) in pairs { rules.append(linked(size, a, b)) }
+  for at, (a, b) in pairs {
+    invariant every trail: Trail {
+      if trail.obeys_all(rules) {
+        every done in pairs[..at] { ticks_if_last(trail, size, done.0, done.1) }
+      }
+    }
+
+    rules.push(last_left(size, a, b))
+  }
+
+  for at, (a, b) in pairs {
+    invariant every trail: Trail {
+      if trail.obeys_all(rules) {
+        (every done in pairs { ticks_if_last(trail, size, done.0, done.1) })
+          and every done in pairs[..at] { shares_ticks(trail, size, done.0, done.1) }
+      }
+    }
+
+    rules.append(linked(size, a, b))
+  }
+
   rules
 }
 
 // Each cell of the grid comes twice, once for its row and once for its column.
 fn all_pairs(size: Size) -> List<(Thing, Thing)> {
-  claim every pair in result { pair.0.index < size and pair.1.index < size }
+  claim every pair in result { is_cell(size, pair.0, pair.1) }
+  claim size <= 1 << 48
+  claim every a: Thing {
+    every b: Thing {
+      if is_cell(size, a, b) { result.has((a, b)) }
+    }
+  }
 
   everything = Kind.all.flat_map(kind => things(kind, size))
   var pairs = List<(Thing, Thing)>()
-  for a in everything {
-    for b in everything {
+  prove every thing: Thing { thing.index >= size or everything.has(thing) } by { cases thing.kind }
+
+  for row, a in everything {
+    invariant every first in everything[..row] {
+      every second in everything { first.kind == second.kind or pairs.has((first, second)) }
+    }
+
+    for column, b in everything {
+      invariant every first in everything[..row] {
+        every second in everything { first.kind == second.kind or pairs.has((first, second)) }
+      }
+
+      invariant every second in everything[..column] {
+        a.kind == second.kind or pairs.has((a, second))
+      }
+
       if a.kind != b.kind { pairs.push((a, b)) }
     }
   }
@@ -74,6 +146,10 @@ fn last_left(size: Size, a: Thing, b: Thing) -> Rule {
     if answer.has_size(size) and a.index < size { result.holds_in(answer) }
   }
 
+  claim every trail: Trail {
+    if trail.obeys(result) { ticks_if_last(trail, size, a, b) }
+  }
+
   needs = rivals(size, b).map(rival => cross(a, rival))
 
   // If a isn't with b, it's with one of b's rivals, so one of the crosses is false.
@@ -96,8 +172,19 @@ fn linked(size: Size, a: Thing, b: Thing) -> List<Rule> {
     every rule in result { rule.holds_in(answer) }
   }
 
+  claim every trail: Trail {
+    if a.kind != b.kind and trail.obeys_all(result) { shares_ticks(trail, size, a, b) }
+  }
+
   var rules = List<Rule>()
-  for c in things(third_kind(a.kind, b.kind), size) {
+  others = things(third_kind(a.kind, b.kind), size)
+  for at, c in others {
+    invariant every trail: Trail {
+      if trail.obeys_all(rules) and trail.has(tick(a, b)) {
+        every done in others[..at] { trail.has(tick(a, done)) or not trail.has(tick(b, done)) }
+      }
+    }
+
     rules.push(Rule { basis: :linked, needs: [tick(a, b), tick(b, c)], gives: tick(a, c) })
     rules.push(Rule { basis: :linked, needs: [tick(a, b), cross(b, c)], gives: cross(a, c) })
   }
