@@ -16,7 +16,7 @@ pub spec fn cannot_all_be_true(puzzle: Puzzle, numbers: [Int]) -> Bool {
 // The numbers of some clues that can't all be true, or none if the puzzle has an answer.
 pub fn find(puzzle: Puzzle) -> List<Int>? {
   claim if result is some(numbers) { cannot_all_be_true(puzzle, numbers) }
-  claim if puzzle.has_clash() { result is not none }
+  claim (result is none) == puzzle.has_answer()
 
   if puzzle.has_clash() { return behind_clash(puzzle) }
 
@@ -48,13 +48,10 @@ fn behind_clash(puzzle: Puzzle) -> List<Int> {
 // The ways to show that some clues have no answer. A clash is quick to look for, but may not come.
 type Evidence = clash | search
 
-spec fn has_no_answer(puzzle: Puzzle) -> Bool {
-  every answer: Answer { not answer.solves(puzzle.size, puzzle.clues) }
-}
-
 fn is_impossible(edit puzzle: Puzzle, evidence: Evidence) -> Bool {
   claim puzzle.size == old puzzle.size and puzzle.clues == old puzzle.clues
-  claim if result { has_no_answer(puzzle) }
+  claim if result { not puzzle.has_answer() }
+  claim if evidence == :search and not result { puzzle.has_answer() }
 
   prove every answer: Answer {
     if answer.solves(puzzle.size, puzzle.clues) { not puzzle.has_clash() }
@@ -69,15 +66,19 @@ fn is_impossible(edit puzzle: Puzzle, evidence: Evidence) -> Bool {
 }
 
 fn without_spare_clues(take suspects: Puzzle, evidence: Evidence) -> List<Int> {
-  proved require has_no_answer(suspects)
+  proved require not suspects.has_answer()
   claim cannot_all_be_true(old suspects, result)
 
   for MapEntry { key: number, value: clue } in suspects.clues.entry_list() {
-    invariant suspects.size == old suspects.size and has_no_answer(suspects)
+    invariant suspects.size == old suspects.size and not suspects.has_answer()
     invariant every kept, its_clue in suspects.clues { (old suspects.clues).get(kept) == its_clue }
 
+    spec before = suspects
     _ = suspects.withdraw(number)
-    if not is_impossible(edit suspects, evidence) { suspects.add(number, clue) }
+    if not is_impossible(edit suspects, evidence) {
+      suspects.add(number, clue)
+      prove every kept, its_clue in before.clues { suspects.clues.get(kept) == its_clue }
+    }
   }
 
   suspects.clues.keys()

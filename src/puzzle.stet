@@ -37,8 +37,13 @@ pub type Puzzle {
 
 pub fn Puzzle.new(size: Size) -> Puzzle {
   claim result.size == size and result.clues.is_empty()
+  claim result.has_answer()
 
-  Puzzle { size, clues: Map(), grid: Store.new(rules.of_grid(size)), sheet: Set() }
+  // Everyone can live in the house with their own position.
+  spec in_order = range_list(0, size)
+  grid = Store.new(rules.of_grid(size))
+  prove Answer { people: in_order, pets: in_order }.has_size(size)
+  Puzzle { size, clues: Map(), grid, sheet: Set() }
 }
 
 // Whether some cell has both a tick and a cross. The grid goes on following its rules even then, so

@@ -2,7 +2,8 @@
 // a contradiction, such as three people who have only two pets between them.
 import ./marks { Clue, Kind, Thing, cross, things }
 import ./meaning { Answer }
-import ./puzzle { Puzzle, marks_are_true }
+import ./puzzle { Puzzle, full_grid_has_an_answer, marks_are_true }
+import ./solution { has_no_choice, has_no_choices }
 
 // A row or a column of the grid, which asks which of that kind the thing is with.
 data Question { thing: Thing, kind: Kind }
@@ -10,11 +11,8 @@ data Question { thing: Thing, kind: Kind }
 // Stops counting at `enough`. The puzzle ends with the clues that it began with.
 pub fn count_answers(edit puzzle: Puzzle, enough: Int) -> Int {
   claim puzzle.size == old puzzle.size and puzzle.clues == old puzzle.clues
-
-  // It never misses every answer.
-  claim every answer: Answer {
-    if enough > 0 and answer.solves(old puzzle.size, old puzzle.clues) { result > 0 }
-  }
+  claim result >= 0
+  claim if enough > 0 { (result > 0) == (old puzzle).has_answer() }
 
   prove every answer: Answer {
     if answer.solves(puzzle.size, puzzle.clues) { not puzzle.has_clash() }
@@ -36,13 +34,20 @@ pub fn count_answers(edit puzzle: Puzzle, enough: Int) -> Int {
 
 // Each guess is added as a clue, under a number below those in use, and is then withdrawn.
 fn count_by_guessing(edit puzzle: Puzzle, enough: Int, edit weights: Map<Question, Int>) -> Int {
+  proved require not puzzle.has_clash()
   claim puzzle.size == old puzzle.size and puzzle.clues == old puzzle.clues
   claim result >= 0
   claim every answer: Answer {
     if enough > 0 and answer.solves(old puzzle.size, old puzzle.clues) { result > 0 }
   }
 
-  question = hardest_question(puzzle, weights) else return 1
+  claim if result > 0 { (old puzzle).has_answer() }
+
+  question = hardest_question(puzzle, weights) else {
+    proof full_grid_has_an_answer(puzzle)
+    return 1
+  }
+
   number = (puzzle.clues.keys().min() else 0) - 1
   var found = 0
   guesses = choices(puzzle, question)
@@ -59,7 +64,7 @@ fn count_by_guessing(edit puzzle: Puzzle, enough: Int, edit weights: Map<Questio
 
   for at, guess in guesses {
     invariant puzzle.size == old puzzle.size and puzzle.clues == old puzzle.clues
-    invariant found >= 0
+    invariant found == 0 or (found > 0 and (old puzzle).has_answer())
     invariant every answer: Answer {
       if enough > 0 and found == 0 and answer.solves(old puzzle.size, old puzzle.clues) {
         every tried in guesses[..at] { not answer.fits(:together(question.thing, tried)) }
@@ -101,18 +106,45 @@ fn choices(puzzle: Puzzle, question: Question) -> List<Thing> {
     .filter(other => not puzzle.grid.has(cross(question.thing, other)))
 }
 
+fn all_questions(size: Size) -> List<Question> {
+  claim every question: Question {
+    result.has(question) == (question.thing.index < size and question.thing.kind != question.kind)
+  }
+
+  everything = Kind.all.flat_map(kind => things(kind, size))
+  prove every thing: Thing { everything.has(thing) == (thing.index < size) } by { cases thing.kind }
+
+  questions = everything.flat_map(thing => Kind.all.map(kind => Question { thing, kind }))
+  prove every question: Question { questions.has(question) == everything.has(question.thing) } by {
+    cases question.kind
+  }
+
+  questions.filter(question => question.kind != question.thing.kind)
+}
+
 // The open question that has the most weight for each of its choices.
 fn hardest_question(puzzle: Puzzle, weights: Map<Question, Int>) -> Question? {
   claim if result is some(question) { question.thing.index < puzzle.size }
+  claim if result is none { has_no_choices(puzzle.grid.trail, puzzle.size) }
 
   var open = List<(Question, F64)>()
-  for thing in Kind.all.flat_map(kind => things(kind, puzzle.size)) {
-    for kind in Kind.all {
-      if kind == thing.kind { continue }
-      question = Question { thing, kind }
-      choice_count = choices(puzzle, question).size
-      weight = weights.get(question) else 0
-      if choice_count > 1 { open.push((question, F64(weight) / F64(choice_count))) }
+  questions = all_questions(puzzle.size)
+  for at, question in questions {
+    invariant every entry in open { entry.0.thing.index < puzzle.size }
+    invariant if open.is_empty() {
+      every done in questions[..at] {
+        has_no_choice(puzzle.grid.trail, puzzle.size, done.thing, done.kind)
+      }
+    }
+
+    choice_count = choices(puzzle, question).size
+    weight = weights.get(question) else 0
+    if choice_count > 1 { open.push((question, F64(weight) / F64(choice_count))) }
+  }
+
+  prove every thing: Thing {
+    every kind: Kind {
+      thing.index >= puzzle.size or thing.kind == kind or questions.has(Question { thing, kind })
     }
   }
 

@@ -25,6 +25,9 @@ pub type Session {
   // However clues come and go, the ones that are blamed are still here, and can't all be true.
   claim if @blamed is some(numbers) { cannot_all_be_true(@puzzle, numbers) }
 
+  // Some are blamed whenever there's no answer.
+  claim @blamed is not none or @puzzle.has_answer()
+
   // A new clue's number is above every one that has been given.
   claim every number, _ in @puzzle.clues { number <= @last_number }
   claim every method { @last_number >= old @last_number }

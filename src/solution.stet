@@ -4,15 +4,21 @@ import ./meaning { Answer }
 import ./rules { has_drawn_conclusions }
 import ./trail { Trail }
 
-// No row or column has two cells that aren't crossed out.
-pub spec fn has_no_choices(trail: Trail, size: Size) -> Bool {
+// At most one thing of this kind isn't crossed out for `thing`.
+pub spec fn has_no_choice(trail: Trail, size: Size, thing: Thing, kind: Kind) -> Bool {
   every a: Thing {
     every b: Thing {
-      every c: Thing {
-        if is_cell(size, a, b) and is_cell(size, a, c) and b.kind == c.kind and b != c {
-          trail.has(cross(a, b)) or trail.has(cross(a, c))
-        }
+      if a.kind == kind and b.kind == kind and a.index < b.index < size {
+        trail.has(cross(thing, a)) or trail.has(cross(thing, b))
       }
+    }
+  }
+}
+
+pub spec fn has_no_choices(trail: Trail, size: Size) -> Bool {
+  every thing: Thing {
+    every kind: Kind {
+      if thing.index < size and thing.kind != kind { has_no_choice(trail, size, thing, kind) }
     }
   }
 }
