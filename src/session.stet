@@ -1,7 +1,7 @@
 // The commands on one puzzle. Every change goes to both the new grid and the old helper.
 import ./changes { Changes, Tracker }
 import ./comparison
-import ./conflict { cannot_all_be_true }
+import ./conflict { cannot_all_be_true, none_is_spare }
 import ./marks { Clue, Mark, cross, tick }
 import ./old_helper { Helper, OldHelper }
 import ./puzzle { Puzzle }
@@ -24,6 +24,7 @@ pub type Session {
 }
   // However clues come and go, the ones that are blamed are still here, and can't all be true.
   claim if @blamed is some(numbers) { cannot_all_be_true(@puzzle, numbers) }
+  claim if @blamed is some(numbers) { none_is_spare(@puzzle, numbers) }
 
   // Some are blamed whenever there's no answer.
   claim @blamed is not none or @puzzle.has_answer()
