@@ -40,7 +40,5 @@ pub fn of(grid: Store, ruled_out: [(Thing, Thing)]) -> Difference {
     only_new.has(mark) == (ours.has(mark) and not theirs.has(mark))
   }
 
-  prove only_old.is_empty() or any mark in only_old { theirs.has(mark) and not ours.has(mark) }
-  prove only_new.is_empty() or any mark in only_new { ours.has(mark) and not theirs.has(mark) }
   Difference { only_old, only_new }
 }

@@ -178,13 +178,9 @@ pub proof fn full_grid_has_an_answer(puzzle: Puzzle) {
 
   claim puzzle.has_answer()
 
-  prove puzzle.grid.trail.obeys_all(rules.of_grid(puzzle.size))
-
   solution.finished_grid_is_an_answer(puzzle.grid.trail, puzzle.size)
   answer = solution.answer_in(puzzle.grid.trail, puzzle.size)
   prove every number, clue in puzzle.clues { answer.fits(clue) } by {
     prove puzzle.grid.trail.obeys_all(rules.of_clue(puzzle.size, number, clue))
   }
-
-  prove answer.solves(puzzle.size, puzzle.clues)
 }

@@ -100,20 +100,12 @@ fn all_pairs(size: Size) -> List<(Thing, Thing)> {
 
   everything = Kind.all.flat_map(kind => things(kind, size))
   var pairs = List<(Thing, Thing)>()
-  prove every thing: Thing { thing.index >= size or everything.has(thing) } by { cases thing.kind }
+  prove every thing: Thing { thing.index >= size or everything.has(thing) }
 
   for row, a in everything {
-    invariant every first in everything[..row] {
-      every second in everything { first.kind == second.kind or pairs.has((first, second)) }
-    }
-
-    for column, b in everything {
+    for b in everything {
       invariant every first in everything[..row] {
         every second in everything { first.kind == second.kind or pairs.has((first, second)) }
-      }
-
-      invariant every second in everything[..column] {
-        a.kind == second.kind or pairs.has((a, second))
       }
 
       if a.kind != b.kind { pairs.push((a, b)) }
@@ -385,7 +377,6 @@ fn no_room(size: Size, house: Thing, neighbor: Thing, side: Side) -> List<Mark>?
     }
   } by {
     home = answer.housemate(neighbor, :house)
-    prove things(:house, size).has(home)
     prove places.has(home)
     prove crosses.has(cross(neighbor, home))
   }

@@ -112,12 +112,8 @@ fn all_questions(size: Size) -> List<Question> {
   }
 
   everything = Kind.all.flat_map(kind => things(kind, size))
-  prove every thing: Thing { everything.has(thing) == (thing.index < size) } by { cases thing.kind }
-
   questions = everything.flat_map(thing => Kind.all.map(kind => Question { thing, kind }))
-  prove every question: Question { questions.has(question) == everything.has(question.thing) } by {
-    cases question.kind
-  }
+  prove every question: Question { questions.has(question) == everything.has(question.thing) }
 
   questions.filter(question => question.kind != question.thing.kind)
 }

@@ -88,6 +88,7 @@ pub proof fn finished_grid_is_an_answer(trail: Trail, size: Size) {
     }
   }
 
+  // Every house has a person and a pet, and no two of a kind share one.
   prove every at in 0..size { answer.people.has(at) and answer.pets.has(at) } by {
     prove answer.home(partner(trail, size, nth(:house, at), :person)) == at
     prove answer.home(partner(trail, size, nth(:house, at), :pet)) == at
@@ -104,12 +105,9 @@ pub proof fn finished_grid_is_an_answer(trail: Trail, size: Size) {
     }
   }
 
-  prove every i in 0..size {
-    answer.people[i] == answer.home(nth(:person, i)) and answer.pets[i] == answer.home(nth(:pet, i))
-  }
-
   prove answer.has_size(size)
 
+  // A person shares their pet's tick for a house, so the third block agrees with the other two.
   prove every person: Thing {
     if person.kind == :person and person.index < size {
       answer.home(person) == answer.home(partner(trail, size, person, :pet))
