@@ -60,7 +60,8 @@ A pupil can load a puzzle without seeing its answer, and then type `hint`, `mark
 | `sheet` | Draws the pupil's sheet. |
 
 It exits with 1 if a line was refused, 2 if input couldn't be read or an option is wrong, 3 if output
-was lost, and 4 if the two grids ever differed.
+was lost, and 4 if the two grids ever differed. A 2 or a 3 ends the run at once. Otherwise 4 comes
+before 1.
 
 There's no limit on size, but it's made for puzzles that people solve. Entering and solving one took
 0.1 s with 8 houses, 7 s with 20, and 70 s and 125 MB with 30. Searching for a well-hidden
@@ -78,11 +79,33 @@ These hold for every size of puzzle, and every history of additions and withdraw
   hasn't been withdrawn. There's a hint whenever the sheet lacks one of the grid's marks, unless a
   cell has both a tick and a cross.
 - The sheet only has marks that the grid has, and a withdrawal rubs out no others.
+- After every command, clues are blamed exactly when the current ones have no answer, even if no
+  single step shows it. The blamed clues haven't been withdrawn, and can't all be true. Leave any one
+  out, and the rest have no clash (a cell with both a tick and a cross). If there was no clash to
+  begin with, the rest have an answer.
+- The steps that are found for a `why` reach the mark. Each is a recorded reason, and uses only marks
+  from the steps before it.
+- The marks that are picked for `+` and `-` are exactly those that came and went since the last lists.
+  Without `--quiet`, those only fall behind the grid during a contradiction.
+- The old helper is sent each addition and withdrawal that the new grid gets, and no others. Its
+  crosses are fetched after each one. A difference is noted exactly when they aren't the new grid's,
+  and is never forgotten.
+
+The proofs start from a clue as the C checker returns it, and stop at the marks and clue numbers that
+are to be put into words. They're about calls that return, so they don't rule out a panic or a search
+that takes too long.
+
+## What's checked as it runs
+- The new grid's crosses are compared with the old helper's after every change, and by `grid`.
+- The program panics if the C checker passes a clue that makes no sense, if the reasons that were
+  recorded for a clash don't lead to it again, or if the sheet refuses a hint.
 
 ## What's only tested
-- That the rules are strong enough. They're compared with the old helper's, in tests and after every
-  change at run time, and with brute force for up to 4 houses.
-- Finding a contradiction that no single step shows, choosing the clues to blame, and counting
-  answers. These are compared with brute force on small puzzles.
-- All of the C code, reading lines, passing each change to both grids, and everything that's printed,
-  including the lists of changes and `why`.
+- Everything that's printed. Random histories with 1 to 4 houses are read back as a user would read
+  them, and held to a fresh grid and to brute force. That covers the lists of changes, the blame, the
+  rubbed-off marks, the drawings, `--quiet`, and the reason and marks in each hint and `why`.
+- Which marks get `=`, and that a `why` has no step that it doesn't need.
+- Whether `check` says one answer or more. The count is compared with brute force for up to 5 houses.
+- That the rules give every mark that the old helper's do.
+- All of the C code, reading lines, and the exit codes. The tests reach 4 by faking a wrong reply from
+  the old helper, since the real one has never disagreed.
