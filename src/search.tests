@@ -39,3 +39,11 @@ test "a contradiction among three pets is found without trying every arrangement
   expect not puzzle.has_clash()
   expect count_answers(edit puzzle, 1) == 0
 }
+
+// Most guesses about the dog leave too little room for them.
+test "nine people who are left of the dog are housed without trying every order" {
+  dog = Thing { kind: :pet, index: 0 }
+  var puzzle = Puzzle.new(12)
+  for number, person in things(:person, 9) { puzzle.add(number, :left_of(person, dog)) }
+  expect count_answers(edit puzzle, 1) == 1
+}
