@@ -47,3 +47,36 @@ test "nine people who are left of the dog are housed without trying every order"
   for number, person in things(:person, 9) { puzzle.add(number, :left_of(person, dog)) }
   expect count_answers(edit puzzle, 1) == 1
 }
+
+// A crowd of people or pets has to live on one side of a thing that isn't one of them, and that in
+// turn on one side of a house. They fit exactly if that leaves a house for each of them, and
+// finding out mustn't take as long as trying their orders would.
+test "a crowd fits if there's room for it, and the search soon says so" (seed: u64) {
+  set_time_limit(120s)
+  size = 11
+  var rng = random.new(seed), residents = things(:person, size) + things(:pet, size)
+  rng.shuffle(edit residents)
+  landmark = residents[0]
+  kind = residents[1].kind
+  crowd = residents[1..].filter(thing => thing.kind == kind)[..9]
+  room = crowd.size - each(0, 1)
+  houses = things(:house, size)
+
+  var puzzle = Puzzle.new(size)
+  is_on_the_left = rng.below(2) == 0
+  for number, thing in crowd {
+    puzzle.add(
+      number,
+      if is_on_the_left { :left_of(thing, landmark) } else { :left_of(landmark, thing) },
+    )
+  }
+
+  limit: Clue = if is_on_the_left {
+    :left_of(landmark, houses[room + 1])
+  } else {
+    :left_of(houses[size - room - 2], landmark)
+  }
+
+  puzzle.add(crowd.size, limit)
+  expect count_answers(edit puzzle, 1) == if room == crowd.size { 1 } else { 0 }
+}
