@@ -1,5 +1,6 @@
 // Counts a puzzle's answers by trial and error. The rules take one step at a time, so they can miss
-// a contradiction, such as three people who have only two pets between them.
+// a contradiction, such as three people who are all next to each other.
+import ./crowding { is_overcrowded }
 import ./marks { Clue, Kind, Thing, cross, things }
 import ./meaning { Answer }
 import ./puzzle { Puzzle, full_grid_has_an_answer, marks_are_true }
@@ -20,10 +21,11 @@ pub fn count_answers(edit puzzle: Puzzle, enough: Int) -> Int {
     marks_are_true(puzzle, answer)
   }
 
-  if puzzle.has_clash() { return 0 }
+  if puzzle.has_clash() or is_overcrowded(puzzle) { return 0 }
 
-  // A question gains weight for each clue about it, and for each clash that it causes. Otherwise a
-  // contradiction among a few pets would be found again for every arrangement of the people.
+  // A question gains weight for each clue about it, and for each dead end that it leads to.
+  // Otherwise a contradiction among a few pets would be found again for every arrangement of the
+  // people.
   var weights = Map<Question, Int>()
   for question in puzzle.clues.values().flat_map(clue => questions_of(clue)) {
     weights.increment(question)
@@ -82,7 +84,7 @@ fn count_by_guessing(edit puzzle: Puzzle, enough: Int, edit weights: Map<Questio
       marks_are_true(puzzle, answer)
     }
 
-    if puzzle.has_clash() {
+    if puzzle.has_clash() or is_overcrowded(puzzle) {
       weights.increment(question)
     } else {
       found += count_by_guessing(edit puzzle, enough - found, edit weights)
