@@ -22,6 +22,11 @@ test "nor is a clue that was only a detour" {
   expect blamed([:apart(ann, green), :together(ann, blue), :left_of(ann, ben)]) == [1, 2]
 }
 
+test "nor is one that only brings another contradiction to light" {
+  two_pets: List<Clue> = [ann, ben, cy].map(person => Clue.either(person, dog, cat))
+  expect find(puzzle_of(5, [Clue.apart(ann, dog)] + two_pets)) == [1, 2, 3]
+}
+
 test "one clue can be impossible by itself" {
   expect blamed([:together(ben, cat), :left_of(ann, red)]) == [1]
 }
