@@ -12,9 +12,9 @@ pub spec fn cannot_all_be_true(puzzle: Puzzle, numbers: [Int]) -> Bool {
   }
 }
 
-// If any of these clues is left out, the rest have no clash, or if there was none, have an answer.
+// If any of these clues is left out, the rest have an answer.
 pub spec fn none_is_spare(puzzle: Puzzle, numbers: [Int]) -> Bool {
-  all_are_needed(puzzle, numbers, if puzzle.has_clash() { :clash } else { :search })
+  all_are_needed(puzzle, numbers, :search)
 }
 
 spec fn all_are_needed(puzzle: Puzzle, numbers: [Int], evidence: Evidence) -> Bool {

@@ -9,7 +9,7 @@ fn puzzle_of(size: Size, clues: [Clue]) -> Puzzle {
   puzzle
 }
 
-fn blamed(clues: [Clue]) -> List<Int> { behind_clash(puzzle_of(3, clues)) }
+fn blamed(clues: [Clue]) -> List<Int>? { find(puzzle_of(3, clues)) }
 
 test "a clue that has no part in the clash isn't blamed" {
   expect blamed([:together(ann, dog), :apart(cy, blue), :together(dog, red), :together(ben, red)])
@@ -31,7 +31,7 @@ test "one clue can be impossible by itself" {
   expect blamed([:together(ben, cat), :left_of(ann, red)]) == [1]
 }
 
-test "the blamed clues have no answer, and the clash needs each of them" (seed: u64) {
+test "the clues that are blamed for a clash have no answer, and none is spare" (seed: u64) {
   var rng = random.new(seed), clues = List<Clue>()
   size = 2 + rng.below(3)
   choices = all_clues(size)
@@ -39,10 +39,11 @@ test "the blamed clues have no answer, and the clash needs each of them" (seed: 
     clues.push(rng.choice(choices) else panic("there are clues"))
   }
 
-  culprits = behind_clash(puzzle_of(size, clues)).map(number => clues[number])
+  numbers = find(puzzle_of(size, clues)) else panic("the clash was missed")
+  culprits = numbers.map(number => clues[number])
   expect answers_to(size, culprits).is_empty()
   for at in 0..culprits.size {
-    expect not puzzle_of(size, culprits[..at] + culprits[at + 1..]).has_clash()
+    expect not answers_to(size, culprits[..at] + culprits[at + 1..]).is_empty()
   }
 }
 

@@ -90,15 +90,8 @@ fn User.read_blame(edit self, lines: [Text]) {
   culprits = lines[1..].map(line => @clues[@cited(line.trim_prefix("  "))])
   expect @answer_count(culprits) == 0
 
-  has_clash = puzzle_of(@size, @clues.values()).has_clash()
-  expect puzzle_of(@size, culprits).has_clash() == has_clash
   for at in 0..culprits.size {
-    others = culprits[..at] + culprits[at + 1..]
-    expect if has_clash {
-      not puzzle_of(@size, others).has_clash()
-    } else {
-      @answer_count(others) > 0
-    }
+    expect @answer_count(culprits[..at] + culprits[at + 1..]) > 0
   }
 
   @blame = copy lines
