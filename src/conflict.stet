@@ -1,6 +1,6 @@
 // Finds the clues behind a contradiction.
 import ./meaning { Answer }
-import ./puzzle { Puzzle, marks_are_true, more_clues_keep_every_mark }
+import ./puzzle { Puzzle, marks_are_true }
 import ./search
 
 // These are all numbers of the puzzle's clues, and every answer breaks one of them.
@@ -14,15 +14,11 @@ pub spec fn cannot_all_be_true(puzzle: Puzzle, numbers: [Int]) -> Bool {
 
 // If any of these clues is left out, the rest have an answer.
 pub spec fn none_is_spare(puzzle: Puzzle, numbers: [Int]) -> Bool {
-  all_are_needed(puzzle, numbers, :search)
-}
-
-spec fn all_are_needed(puzzle: Puzzle, numbers: [Int], evidence: Evidence) -> Bool {
   every rest: Puzzle {
     if rest.is_part_of(puzzle)
         and (every number, _ in rest.clues { numbers.has(number) })
         and any number in numbers { not rest.clues.has(number) } {
-      not evidence.refutes(rest)
+      rest.has_answer()
     }
   }
 }
@@ -35,16 +31,16 @@ pub fn find(puzzle: Puzzle) -> List<Int>? {
 
   claim (result is none) == puzzle.has_answer()
 
-  if puzzle.has_clash() { return behind_clash(puzzle) }
+  var suspects = if puzzle.has_clash() { behind_clash(puzzle) } else { copy puzzle }
+  if not is_impossible(edit suspects) { return none }
 
-  var trial = copy puzzle
-  if not is_impossible(edit trial, :search) { return none }
-  without_spare_clues(trial, :search)
+  prove suspects.is_part_of(puzzle)
+  without_spare_clues(suspects)
 }
 
-// The numbers of some clues that lead to a clash, but wouldn't if any one were left out.
-fn behind_clash(puzzle: Puzzle) -> List<Int> {
-  claim cannot_all_be_true(puzzle, result) and all_are_needed(puzzle, result, :clash)
+// Keeps just the clues that the recorded reasons for a clash name. Some may still be spare.
+fn behind_clash(puzzle: Puzzle) -> Puzzle {
+  claim result.is_part_of(puzzle) and not result.has_answer()
 
   mark = puzzle.grid.trail.clash() else panic("the puzzle has a clash")
   steps = puzzle.grid.trail.steps_behind([mark, mark.opposite()])
@@ -55,52 +51,24 @@ fn behind_clash(puzzle: Puzzle) -> List<Int> {
     if steps.any(step => step.basis == :clue(number)) { suspects.add(number, clue) }
   }
 
-  if not is_impossible(edit suspects, :clash) { panic("the reasons for a clash lead to it again") }
-
-  // The recorded reasons may have gone the long way round, through clues that weren't needed.
-  without_spare_clues(suspects, :clash)
-}
-
-// The ways to show that some clues have no answer. A clash is quick to look for, but may not come.
-type Evidence = clash | search
-
-spec fn Evidence.refutes(self, puzzle: Puzzle) -> Bool {
-  match self {
-    :clash => puzzle.has_clash()
-    :search => not puzzle.has_answer()
+  if not suspects.has_clash() { panic("the reasons for a clash lead to it again") }
+  prove every answer: Answer { not answer.solves(suspects.size, suspects.clues) } by {
+    if answer.solves(suspects.size, suspects.clues) { marks_are_true(suspects, answer) }
   }
+
+  suspects
 }
 
-fn is_impossible(edit puzzle: Puzzle, evidence: Evidence) -> Bool {
+fn is_impossible(edit puzzle: Puzzle) -> Bool {
   claim puzzle.size == old puzzle.size and puzzle.clues == old puzzle.clues
-  claim if result { not puzzle.has_answer() }
-  claim every part: Puzzle {
-    if not result and part.is_part_of(puzzle) { not evidence.refutes(part) }
-  }
+  claim result != puzzle.has_answer()
 
-  claim if evidence == :search and not result { puzzle.has_answer() }
-
-  prove every part: Puzzle {
-    if part.is_part_of(puzzle) { puzzle.has_clash() or not part.has_clash() }
-  } by {
-    more_clues_keep_every_mark(part, puzzle)
-  }
-
-  prove every answer: Answer {
-    if answer.solves(puzzle.size, puzzle.clues) { not puzzle.has_clash() }
-  } by {
-    marks_are_true(puzzle, answer)
-  }
-
-  match evidence {
-    :clash => puzzle.has_clash()
-    :search => search.count_answers(edit puzzle, 1) == 0
-  }
+  search.count_answers(edit puzzle, 1) == 0
 }
 
-fn without_spare_clues(take suspects: Puzzle, evidence: Evidence) -> List<Int> {
+fn without_spare_clues(take suspects: Puzzle) -> List<Int> {
   proved require not suspects.has_answer()
-  claim cannot_all_be_true(old suspects, result) and all_are_needed(old suspects, result, evidence)
+  claim cannot_all_be_true(old suspects, result) and none_is_spare(old suspects, result)
 
   entries = suspects.clues.entry_list()
   for at, MapEntry { key: number, value: clue } in entries {
@@ -109,7 +77,7 @@ fn without_spare_clues(take suspects: Puzzle, evidence: Evidence) -> List<Int> {
         if suspects.clues.has(done.key)
             and rest.is_part_of(suspects)
             and not rest.clues.has(done.key) {
-          not evidence.refutes(rest)
+          rest.has_answer()
         }
       }
     }
@@ -119,7 +87,7 @@ fn without_spare_clues(take suspects: Puzzle, evidence: Evidence) -> List<Int> {
 
     spec before = suspects
     _ = suspects.withdraw(number)
-    if not is_impossible(edit suspects, evidence) {
+    if not is_impossible(edit suspects) {
       suspects.add(number, clue)
       prove before.is_part_of(suspects) and suspects.is_part_of(before)
     }

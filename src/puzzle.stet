@@ -138,19 +138,6 @@ pub spec fn Puzzle.is_part_of(self, whole: Puzzle) -> Bool {
   @size == whole.size and every number, clue in @clues { whole.clues.get(number) == clue }
 }
 
-// Another clue never takes a mark away, so it never ends a clash either.
-pub proof fn more_clues_keep_every_mark(fewer: Puzzle, more: Puzzle) {
-  require fewer.is_part_of(more)
-
-  claim every mark: Mark {
-    if fewer.grid.has(mark) { more.grid.has(mark) }
-  }
-
-  claim if fewer.has_clash() { more.has_clash() }
-
-  store.history_is_ignored(fewer.grid, more.grid)
-}
-
 // No mark is wrong: each is true of every answer that fits the clues.
 pub proof fn marks_are_true(puzzle: Puzzle, answer: Answer) {
   require answer.has_size(puzzle.size), every _, clue in puzzle.clues { answer.fits(clue) }
