@@ -144,6 +144,21 @@ test "hints alone solve a puzzle" {
   expect session.say("hint") == "The puzzle is solved!"
 }
 
+// Ben has to be in blue, so the last clue puts the owl there either way. No rule goes by cases.
+test "a pupil isn't told that a true mark can't be deduced, just because the rules stop short" {
+  var session = session_after([
+    "add Ann is in red",
+    "add cat is in green",
+    "add Ben is not in green",
+    "add owl is with Ben or blue",
+  ])
+
+  expect session.say("check") == "The clues have exactly one answer."
+  expect session.say("mark owl is in blue") == "Not marked: the grid doesn't have that yet."
+  for _ in 0..session.puzzle.grid.marks().size { expect session.say("hint").starts_with("Hint:") }
+  expect session.say("hint") == "No hint: the sheet has every mark that the grid has."
+}
+
 test "why follows the recorded reasons, which change when a clue goes" {
   var session = session_after(["add Ann is with dog", "add Ben is not with dog"])
   expect session.say("why Ben is not with dog") == """
