@@ -152,21 +152,24 @@ fn User.take_hint(edit self) {
   } else if @sheet.count(mark => mark.is_tick) == 3 * @size {
     expect reply == ["The puzzle is solved!"]
   } else {
-    expect reply == ["No hint: the sheet has every mark that can be deduced."]
+    expect reply == ["No hint: the sheet has every mark that the grid has."]
   }
 }
 
+// A reply may only speak for the clues if all of their answers bear it out. The grid can have less.
 fn User.mark(edit self, mark: Mark) {
   reply = @say("mark {mark_text(mark)}")
+  answers = @answers.filter(answer => @clues.all((_, clue) => answer.fits(clue)))
   if @blame is some(report) {
     expect reply == report
   } else if @grid.has(mark) {
-    expect reply == ["Marked: {mark_text(mark)}"]
+    expect reply == ["Marked: {mark_text(mark)}"] and answers.all(answer => answer.shows(mark))
     @sheet.add(mark)
   } else if @grid.has(mark.opposite()) {
     expect reply == ["Not marked: the clues say otherwise."]
+    expect not answers.any(answer => answer.shows(mark))
   } else {
-    expect reply == ["Not marked: that can't be deduced yet."]
+    expect reply == ["Not marked: the grid doesn't have that yet."]
   }
 }
 
