@@ -212,7 +212,7 @@ fn Session.give_hint(edit self) -> List<Text> {
   step = @puzzle.hint() else {
     cell_count = 3 * @puzzle.size * @puzzle.size
     if @puzzle.sheet.size == cell_count { return ["The puzzle is solved!"] }
-    return ["No hint: the sheet has every mark that can be deduced."]
+    return ["No hint: the sheet has every mark that the grid has."]
   }
 
   if not @puzzle.write(step.gives) { panic("a hint is in the grid") }
@@ -235,5 +235,5 @@ fn Session.write(edit self, mark: Mark) -> List<Text> {
   if @contradiction() is some(lines) { return lines }
   if @puzzle.write(mark) { return ["Marked: {@names.mark(mark)}"] }
   if @puzzle.grid.has(mark.opposite()) { return ["Not marked: the clues say otherwise."] }
-  ["Not marked: that can't be deduced yet."]
+  ["Not marked: the grid doesn't have that yet."]
 }

@@ -117,7 +117,7 @@ test "a hint uses the pupil's own marks, and not the reason in the grid" {
 test "a guess or a wrong mark stays off the sheet" {
   var session = session_after(["add Ann is with dog"])
   expect session.say("mark Ben is with dog") == "Not marked: the clues say otherwise."
-  expect session.say("mark Ben is with cat") == "Not marked: that can't be deduced yet."
+  expect session.say("mark Ben is with cat") == "Not marked: the grid doesn't have that yet."
   expect session.say("mark Ben is left of Ann") fails Refusal { .. }
   expect session.puzzle.sheet.is_empty()
 }
@@ -127,7 +127,7 @@ test "a withdrawal rubs out just the marks that have no reason left" {
   expect session.say("withdraw 1").ends_with("cat\n  Rubbed off the sheet: Ann is with dog")
   expect session.puzzle.sheet == Set.of([cross(ann, cat)])
   expect session.say("sheet").contains("Ann  .    .      .     |  .    x    .")
-  expect session.say("hint") == "No hint: the sheet has every mark that can be deduced."
+  expect session.say("hint") == "No hint: the sheet has every mark that the grid has."
 }
 
 test "nothing goes on the sheet during a contradiction" {
