@@ -1,6 +1,6 @@
 // Finds the clues behind a contradiction.
 import ./meaning { Answer }
-import ./puzzle { Puzzle, marks_are_true }
+import ./puzzle { Puzzle, a_clash_has_no_answer }
 import ./search
 
 // These are all numbers of the puzzle's clues, and every answer breaks one of them.
@@ -52,10 +52,7 @@ fn behind_clash(puzzle: Puzzle) -> Puzzle {
   }
 
   if not suspects.has_clash() { panic("the reasons for a clash lead to it again") }
-  prove every answer: Answer { not answer.solves(suspects.size, suspects.clues) } by {
-    if answer.solves(suspects.size, suspects.clues) { marks_are_true(suspects, answer) }
-  }
-
+  proof a_clash_has_no_answer(suspects)
   suspects
 }
 

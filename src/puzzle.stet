@@ -159,6 +159,16 @@ pub spec fn Puzzle.has_answer(self) -> Bool {
   any answer: Answer { answer.solves(@size, @clues) }
 }
 
+pub proof fn a_clash_has_no_answer(puzzle: Puzzle) {
+  claim if puzzle.has_clash() { not puzzle.has_answer() }
+
+  prove every answer: Answer {
+    if answer.solves(puzzle.size, puzzle.clues) { not puzzle.has_clash() }
+  } by {
+    marks_are_true(puzzle, answer)
+  }
+}
+
 // The rules may stop short on a grid that has choices left, but never let a full one break a clue.
 pub proof fn full_grid_has_an_answer(puzzle: Puzzle) {
   require not puzzle.has_clash(), has_no_choices(puzzle.grid.trail, puzzle.size)

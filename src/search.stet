@@ -3,7 +3,7 @@
 import ./crowding { is_overcrowded }
 import ./marks { Clue, Kind, Thing, cross, things }
 import ./meaning { Answer }
-import ./puzzle { Puzzle, full_grid_has_an_answer, marks_are_true }
+import ./puzzle { Puzzle, a_clash_has_no_answer, full_grid_has_an_answer, marks_are_true }
 import ./solution { has_no_choice, has_no_choices }
 
 // A row or a column of the grid, which asks which of that kind the thing is with.
@@ -15,12 +15,7 @@ pub fn count_answers(edit puzzle: Puzzle, enough: Int) -> Int {
   claim result >= 0
   claim if enough > 0 { (result > 0) == (old puzzle).has_answer() }
 
-  prove every answer: Answer {
-    if answer.solves(puzzle.size, puzzle.clues) { not puzzle.has_clash() }
-  } by {
-    marks_are_true(puzzle, answer)
-  }
-
+  proof a_clash_has_no_answer(puzzle)
   if puzzle.has_clash() or is_overcrowded(puzzle) { return 0 }
 
   // A question gains weight for each clue about it, and for each dead end that it leads to.

@@ -4,7 +4,7 @@ import ./comparison
 import ./conflict { cannot_all_be_true, none_is_spare }
 import ./marks { Clue, Mark, cross, tick }
 import ./old_helper { Helper, OldHelper }
-import ./puzzle { Puzzle }
+import ./puzzle { Puzzle, a_clash_has_no_answer }
 import ./rules { Rule }
 import ./search
 import ./wording { Names }
@@ -55,6 +55,24 @@ pub fn Session.new(take names: Names, is_quiet: Bool = false) -> Session {
 
 // Carries out a command, and returns the lines to print.
 pub fn Session.run(edit self, command: Str, rest: Str) -> List<Text> {
+  // Only `add` brings a clue, and it's the one that the checker read.
+  claim every number, clue in @puzzle.clues {
+    (old @puzzle.clues).get(number) == clue or (command == "add" and number == @last_number)
+  }
+
+  claim every OldHelper.check returned clue {
+    command != "add"
+      or (@last_number > old @last_number and @puzzle.clues.get(@last_number) == clue)
+  }
+
+  // `withdraw` takes back the clue that it names, and nothing else ever goes.
+  claim every number, _ in old @puzzle.clues {
+    @puzzle.clues.has(number) != (command == "withdraw" and rest.to_int() == number)
+  }
+
+  // No command costs the pupil a mark that's still in the grid.
+  claim every mark in old @puzzle.sheet { @puzzle.sheet.has(mark) == @puzzle.grid.has(mark) }
+
   // The old helper gets each addition and withdrawal that the puzzle does, and no others.
   claim every number, clue in @puzzle.clues {
     (old @puzzle.clues).get(number) == clue or OldHelper.add(number: number, clue: clue) called
@@ -120,6 +138,9 @@ fn Session.clue_number(self, text: Str) -> Int {
 
 fn Session.add(edit self, clue: Clue) -> List<Text> {
   claim @last_number == old @last_number + 1 and @puzzle.clues.get(@last_number) == clue
+  claim every other: Int {
+    other == @last_number or @puzzle.clues.get(other) == (old @puzzle.clues).get(other)
+  }
 
   @last_number += 1
   @puzzle.add(@last_number, clue)
@@ -208,7 +229,20 @@ fn Session.justify(self, mark: Mark) -> List<Text> {
 }
 
 fn Session.give_hint(edit self) -> List<Text> {
+  // Whatever it puts on the sheet is one step from what was there already.
+  claim every mark in @puzzle.sheet {
+    (old @puzzle.sheet).has(mark) or any rule in @puzzle.grid.rules {
+      rule.gives == mark and every need in rule.needs { (old @puzzle.sheet).has(need) }
+    }
+  }
+
+  // Only a contradiction keeps it from adding a mark, while the grid has more.
+  claim if @blamed is none and @puzzle.sheet == old @puzzle.sheet {
+    every step in @puzzle.grid.trail.steps { @puzzle.sheet.has(step.gives) }
+  }
+
   if @contradiction() is some(lines) { return lines }
+  proof a_clash_has_no_answer(@puzzle)
   step = @puzzle.hint() else {
     cell_count = 3 * @puzzle.size * @puzzle.size
     if @puzzle.sheet.size == cell_count { return ["The puzzle is solved!"] }
