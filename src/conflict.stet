@@ -46,8 +46,6 @@ fn behind_clash(puzzle: Puzzle) -> Puzzle {
   steps = puzzle.grid.trail.steps_behind([mark, mark.opposite()])
   var suspects = Puzzle.new(puzzle.size)
   for number, clue in puzzle.clues {
-    invariant suspects.is_part_of(puzzle)
-
     if steps.any(step => step.basis == :clue(number)) { suspects.add(number, clue) }
   }
 

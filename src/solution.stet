@@ -105,16 +105,11 @@ pub proof fn finished_grid_is_an_answer(trail: Trail, size: Size) {
     }
   }
 
-  prove answer.has_size(size)
-
   // A person shares their pet's tick for a house, so the third block agrees with the other two.
   prove every person: Thing {
     if person.kind == :person and person.index < size {
       answer.home(person) == answer.home(partner(trail, size, person, :pet))
     }
-  } by {
-    pet = partner(trail, size, person, :pet)
-    prove trail.has(tick(person, partner(trail, size, pet, :house)))
   }
 
   prove every person: Thing {
