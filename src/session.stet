@@ -151,6 +151,11 @@ fn Session.add(edit self, clue: Clue) -> List<Text> {
 }
 
 fn Session.withdraw(edit self, number: Int) -> List<Text> {
+  claim not @puzzle.clues.has(number)
+  claim every other: Int {
+    other == number or @puzzle.clues.get(other) == (old @puzzle.clues).get(other)
+  }
+
   var lines: List<Text> = ["Withdrew {@numbered(number)}"]
   sheet_before = @puzzle.sheet
   survivors = @puzzle.withdraw(number)
