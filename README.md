@@ -63,12 +63,15 @@ It exits with 1 if a line was refused, 2 if input couldn't be read or an option 
 was lost, and 4 if the two grids ever differed. A 2 or a 3 ends the run at once. Otherwise 4 comes
 before 1.
 
-There's no limit on size, but it's made for puzzles that people solve. Entering and solving one took
-0.1 s with 8 houses, 7 s with 20, and 70 s and 125 MB with 30. Searching for a well-hidden
-contradiction can take much longer in a large puzzle.
+There's no limit on size, but it's made for puzzles that people solve. Entering four clues a house and
+taking every hint took 0.2 s with 8 houses, 19 s with 20, and 145 s and 115 MB with 30. Each addition
+searches for an answer, and awkward clues can make that much slower. Pairs of neighbors who can't all
+fit in the street took 0.1 s with 8 houses, 2 s with 12, and 24 s with 14.
 
 ## What's proved
 These hold for every size of puzzle, and every history of additions and withdrawals.
+- `add` adds the clue that the checker read, and `withdraw` takes back the one that it names. Nothing
+  else changes the clues.
 - The same clues always give the same marks. So after a withdrawal, the grid is exactly the one that
   the remaining clues give alone.
 - If one of the rules gives a mark from the remaining clues and marks, the grid has it. Every recorded
@@ -76,13 +79,12 @@ These hold for every size of puzzle, and every history of additions and withdraw
 - Every mark is true of every answer that fits the clues. So a cell only gets both a tick and a cross
   if there's no answer.
 - A hint gives a new mark by one rule, from marks that are on the sheet and at most one clue, which
-  hasn't been withdrawn. There's a hint whenever the sheet lacks one of the grid's marks, unless a
-  cell has both a tick and a cross.
-- The sheet only has marks that the grid has, and a withdrawal rubs out no others.
+  hasn't been withdrawn. There's a hint whenever the sheet lacks one of the grid's marks, unless the
+  clues have no answer.
+- The sheet only has marks that the grid has, and no command rubs out one that the grid still has.
 - After every command, clues are blamed exactly when the current ones have no answer, even if no
   single step shows it. The blamed clues haven't been withdrawn, and can't all be true. Leave any one
-  out, and the rest have no clash (a cell with both a tick and a cross). If there was no clash to
-  begin with, the rest have an answer.
+  out, and the rest of them have an answer.
 - The steps that are found for a `why` reach the mark. Each is a recorded reason, and uses only marks
   from the steps before it.
 - The marks that are picked for `+` and `-` are exactly those that came and went since the last lists.
@@ -98,7 +100,8 @@ that takes too long.
 ## What's checked as it runs
 - The new grid's crosses are compared with the old helper's after every change, and by `grid`.
 - The program panics if the C checker passes a clue that makes no sense, if the reasons that were
-  recorded for a clash don't lead to it again, or if the sheet refuses a hint.
+  recorded for a clash (a cell with both a tick and a cross) don't lead to one again, if a crowd that
+  the search couldn't pair off turns out to have enough choices, or if the sheet refuses a hint.
 
 ## What's only tested
 - Everything that's printed. Random histories with 1 to 4 houses are read back as a user would read
@@ -106,6 +109,8 @@ that takes too long.
   rubbed-off marks, the drawings, `--quiet`, and the reason and marks in each hint and `why`.
 - Which marks get `=`, and that a `why` has no step that it doesn't need.
 - Whether `check` says one answer or more. The count is compared with brute force for up to 5 houses.
+- That the search spots every crowd with too few choices, such as three people with two pets between
+  them. Only its speed depends on that.
 - That the rules give every mark that the old helper's do.
 - All of the C code, reading lines, and the exit codes. The tests reach 4 by faking a wrong reply from
   the old helper, since the real one has never disagreed.
