@@ -156,6 +156,8 @@ fn Session.withdraw(edit self, number: Int) -> List<Text> {
     other == number or @puzzle.clues.get(other) == (old @puzzle.clues).get(other)
   }
 
+  claim every mark in old @puzzle.sheet { @puzzle.sheet.has(mark) == @puzzle.grid.has(mark) }
+
   var lines: List<Text> = ["Withdrew {@numbered(number)}"]
   sheet_before = @puzzle.sheet
   survivors = @puzzle.withdraw(number)
@@ -241,6 +243,8 @@ fn Session.give_hint(edit self) -> List<Text> {
     }
   }
 
+  claim every mark in old @puzzle.sheet { @puzzle.sheet.has(mark) }
+
   // Only a contradiction keeps it from adding a mark, while the grid has more.
   claim if @blamed is none and @puzzle.sheet == old @puzzle.sheet {
     every step in @puzzle.grid.trail.steps { @puzzle.sheet.has(step.gives) }
@@ -271,6 +275,8 @@ fn Session.explained(self, label: Str, step: Rule) -> List<Text> {
 }
 
 fn Session.write(edit self, mark: Mark) -> List<Text> {
+  claim every kept in old @puzzle.sheet { @puzzle.sheet.has(kept) }
+
   if @contradiction() is some(lines) { return lines }
   if @puzzle.write(mark) { return ["Marked: {@names.mark(mark)}"] }
   if @puzzle.grid.has(mark.opposite()) { return ["Not marked: the clues say otherwise."] }
