@@ -1,30 +1,20 @@
 # Notes
 
 ## Open questions about the spec
-- **What are "grid differences"?** They could be what a clue changed, or where the new grid and the
-  old helper's disagree. The command prints both after every addition and withdrawal.
-- **What does the "clue checker" check?** Here it reads a clue, and refuses one that names something
-  unknown or makes no sense, such as "Ann is with Ben". It doesn't judge whether a clue fits the
-  others, since a contradiction has to be accepted before it can be explained.
-- **Which marks can the pupil "already see"?** Here the pupil has a sheet of their own, which starts
-  blank. It holds the hints so far and the marks that the pupil made.
-- **How clever should the deductions be?** Here they're the old helper's, so that the two grids agree.
-  They stop short on about one in ten random puzzles that have one answer. Hints then run out, and a
-  mark that a pupil has rightly reasoned out isn't accepted. Likewise, a mark only has "another valid
-  reason" if those rules give it. Stronger ones would finish more puzzles, but the grids would differ.
-- **How large can a puzzle be?** Here there's no limit, and `add` waits until it knows whether the clues
-  have an answer. Above a dozen houses, awkward clues can make that wait long. It could give up after a
-  while instead, but would then miss some contradictions.
+There are none.
 
 ## Rules that must always hold
 1. After I take a clue back, the grid is exactly what the remaining clues would have made alone.
 2. A mark that has another valid reason stays.
 3. No mark is wrong: it's true of every answer that fits my clues.
-4. A hint is one step from a clue that's still there and from marks that are already on my sheet.
-5. My sheet never keeps a mark that the grid has lost.
+4. Each step of a hint follows from a current clue or a rule of the grid, using only my sheet, that
+   hint's supposition and its earlier steps.
+5. While the clues have an answer, every mark on my sheet is within reach of them, and true of every
+   answer. A withdrawal never costs me a mark that's still within reach.
 6. The clues that are blamed for a contradiction really can't all be true, and none is spare.
 7. The old helper gets every addition and withdrawal that the new grid gets, and I'm told if the two
    grids differ.
+8. Nothing that was only supposed stays on my sheet or reaches the grid.
 
 ## Other rules that a user would notice
 - Each person has one pet and one house. "Left of" means anywhere to the left, and the "or" in a clue
@@ -33,18 +23,38 @@
   three lists agree. Until then, any list can be given again.
 - Blank lines and lines that begin with # are skipped. A refused line is reported on standard error,
   and the rest still run.
+- The checker judges only a clue's form and names. It refuses "Ann is with Ben", but not a clue that
+  contradicts the others.
 - Clues are numbered from 1 as they're accepted, and a number is never used again. The same clue can
   be added twice, and each copy is then a reason of its own.
-- Marks come from the clues and three rules: a tick crosses out its row and column, the last choice
-  left gets a tick, and things that are together share their marks. Nothing is guessed, so hints can
-  run out on a puzzle that has one answer, and a true mark that the rules don't give isn't accepted.
-- A hint is a tick if one is available, and otherwise a cross.
+- A plain step comes from a clue or one of three rules: a tick crosses out its row and column, the
+  last choice left gets a tick, and things that are together share their marks. The grid takes only
+  plain steps.
+- To suppose is to put a tick in an empty cell and take plain steps. If they reach a clash, the cell
+  gets a cross. A mark is within reach if plain steps and suppositions, in any order, give it from the
+  current clues. Suppositions are never nested, so hints can still run out on a puzzle with one answer.
+- The sheet starts blank, and holds the hints so far and the marks that the pupil made.
+- A hint is a plain step from the sheet if there is one, and then a tick comes before a cross.
+  Otherwise it supposes from the sheet alone, and puts just that cross on the sheet.
+- A supposition goes in rounds, each of which takes every plain step that the marks before it allow. A
+  hint supposes the tick that clashes in the fewest. A tie between ticks, or between clashes in one
+  round, goes to the first cell in the order of `+`. Only the steps that the clash needs are printed,
+  round by round, and in the order of `+` within a round.
+- `mark` accepts any mark that's within reach. It says that the clues say otherwise if the opposite is
+  within reach, and else that the hints don't reach it.
+- A withdrawal rubs off exactly the sheet's marks that are no longer within reach, so the sheet may
+  keep one that the grid loses.
+- `why` also traces a mark that's within reach but not in the grid, with no step that it doesn't need.
+  A supposition is one numbered step, and relies only on clues and earlier steps.
+- If the clues have exactly one answer, `check` also says whether hints solve it without supposing, by
+  supposing or not at all, whatever is on the sheet.
+- With 6 houses, an ordinary puzzle gets each reply within a second.
 - A clue that causes a contradiction is kept. One set of clues is blamed at a time. Leave any one of
   them out, and the rest of that set can all be true.
 - During a contradiction, there are no hints, nothing can be marked, and the grid's changes aren't
   listed. When it ends, the changes since the last good grid are, with `=` for each mark that's still
-  there though it relied on a clue that has gone since. Almost anything follows from a contradiction,
-  so a mark may stay on the sheet until then, even if its clue was withdrawn. `why` still traces any
-  of the grid's marks, so that both sides of a clash can be followed, and doesn't repeat the warning.
+  there though it relied on a clue that has gone since. A withdrawal that leaves a contradiction rubs
+  nothing off the sheet, and the one that ends it catches up. Meanwhile `why` traces just the grid's
+  marks, so that both sides of a clash can be followed, and doesn't repeat the warning.
 - The old helper has no ticks, so the two grids are compared by their crosses.
 - Nothing is saved between runs.
