@@ -1,7 +1,7 @@
-// A puzzle's clues, the grid that follows from them, and the part of it that the pupil can see.
+// A puzzle's clues, and the grid that follows from them.
 import ./marks { Clue, Mark }
 import ./meaning { Answer }
-import ./rules { Rule }
+import ./rules
 import ./solution { has_no_choices }
 import ./store { Store }
 import ./trail
@@ -10,11 +10,7 @@ pub type Puzzle {
   pub readonly size: Size,
   pub readonly clues: Map<Int, Clue>,  // By number, in the order that they were added.
   pub readonly grid: Store,
-  pub readonly sheet: Set<Mark>,  // The pupil's own marks, and the hints so far.
 }
-  // The sheet never keeps a mark that the grid has lost.
-  claim every mark in @sheet { @grid.has(mark) }
-
   claim every _, clue in @clues { clue.makes_sense(@size) }
 
   // Its rules have been listed once, so a proof needn't fear that there are too many to list.
@@ -43,7 +39,7 @@ pub fn Puzzle.new(size: Size) -> Puzzle {
   spec in_order = range_list(0, size)
   grid = Store.new(rules.of_grid(size))
   prove Answer { people: in_order, pets: in_order }.has_size(size)
-  Puzzle { size, clues: Map(), grid, sheet: Set() }
+  Puzzle { size, clues: Map(), grid }
 }
 
 // Whether some cell has both a tick and a cross. The grid goes on following its rules even then, so
@@ -69,59 +65,8 @@ pub fn Puzzle.withdraw(edit self, number: Int) -> List<Mark> {
     other == number or @clues.get(other) == (old @clues).get(other)
   }
 
-  // The pupil keeps every mark that's still in the grid.
-  claim every mark: Mark {
-    @sheet.has(mark) == ((old @sheet).has(mark) and @grid.has(mark))
-  }
-
   @clues.retain((kept, _) => kept != number)
-  survivors = @grid.withdraw(number)
-  @sheet.retain(mark => @grid.has(mark))
-  survivors
-}
-
-// Puts the pupil's own mark on the sheet, unless it isn't known to be right.
-pub fn Puzzle.write(edit self, mark: Mark) -> Bool {
-  claim result == (@grid.has(mark) and not @has_clash())
-  claim every other: Mark {
-    @sheet.has(other) == ((old @sheet).has(other) or (result and other == mark))
-  }
-
-  if @has_clash() or not @grid.has(mark) { return false }
-  @sheet.add(mark)
-  true
-}
-
-// A step that the pupil can take from the sheet. The grid's recorded reasons won't do, since they
-// may use marks that the pupil hasn't made. A tick is more use than a cross, so it comes first.
-pub fn Puzzle.hint(self) -> Rule? {
-  claim if result is some(step) {
-    @grid.rules.has(step)
-      and not @sheet.has(step.gives)
-      and @grid.has(step.gives)
-      and every need in step.needs { @sheet.has(need) }
-  }
-
-  // There's a hint for as long as the sheet lacks a mark, unless the clues contradict each other.
-  claim if @has_clash() { result is none }
-  claim if result is none and not @has_clash() {
-    every step in @grid.trail.steps { @sheet.has(step.gives) }
-  }
-
-  if @has_clash() { return none }
-
-  // The first of the grid's steps that the sheet lacks needs only marks that the sheet has.
-  spec steps = @grid.trail.steps
-  prove if steps.find_where(step => not @sheet.has(step.gives)) is some(at) {
-    @grid.rules.has(steps[at]) and is_next_step(@sheet, steps[at])
-  }
-
-  @grid.rules.first_where(rule => rule.gives.is_tick and is_next_step(@sheet, rule))
-    else @grid.rules.first_where(rule => is_next_step(@sheet, rule))
-}
-
-fn is_next_step(sheet: Set<Mark>, rule: Rule) -> Bool {
-  not sheet.has(rule.gives) and rule.needs.all(need => sheet.has(need))
+  @grid.withdraw(number)
 }
 
 // However two puzzles came by their clues, the same clues give the same grid.

@@ -49,26 +49,3 @@ test "after every change the grid is a fresh one's, the old helper's, and true" 
     }
   }
 }
-
-// The pupil takes hints and jumps ahead, while clues come and go.
-test "a hint follows from the sheet and the one clue that it names" (seed: u64) {
-  var rng = random.new(seed), puzzle = Puzzle.new(3)
-  clues = all_clues(3)
-  for number in 0..40 {
-    match rng.below(8) {
-      0 | 1 => puzzle.add(number, rng.choice(clues) else panic("there are clues"))
-      2 => if rng.choice(puzzle.clues.keys()) is some(withdrawn) { _ = puzzle.withdraw(withdrawn) }
-      3 => if rng.choice(puzzle.grid.marks().keys()) is some(mark) { _ = puzzle.write(mark) }
-      else => if puzzle.hint() is some(step) {
-        var named = List<Clue>()
-        if step.basis is :clue(cited) { named.push(puzzle.clues[cited]) }
-        expect step.needs.all(need => puzzle.sheet.has(need))
-        for answer in answers_to(3, named) {
-          expect answer.shows(step.gives) or step.needs.any(need => not answer.shows(need))
-        }
-
-        expect puzzle.write(step.gives)
-      }
-    }
-  }
-}

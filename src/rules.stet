@@ -12,6 +12,11 @@ pub type Basis =
 
 pub data Rule { basis: Basis, needs: List<Mark>, gives: Mark }
 
+// Whether it gives a new mark from these.
+pub fn Rule.is_next_step(self, marks: Set<Mark>) -> Bool {
+  not marks.has(@gives) and @needs.all(need => marks.has(need))
+}
+
 // If the marks that the rule needs are true of the answer, so is the one that it gives.
 pub spec fn Rule.holds_in(self, answer: Answer) -> Bool {
   answer.shows(@gives) or any need in @needs { not answer.shows(need) }

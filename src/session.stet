@@ -2,9 +2,10 @@
 import ./changes { Changes, Tracker }
 import ./comparison
 import ./conflict { cannot_all_be_true, none_is_spare }
+import ./hints
 import ./marks { Clue, Mark, cross, tick }
 import ./old_helper { Helper, OldHelper }
-import ./puzzle { Puzzle, a_clash_has_no_answer }
+import ./puzzle { Puzzle }
 import ./rules { Rule }
 import ./search
 import ./wording { Names }
@@ -17,6 +18,7 @@ pub type Session {
   is_quiet: Bool,  // Whether to leave out the grid's changes, which give the answer away.
   helper: Helper,
   puzzle: Puzzle,
+  sheet: Set<Mark> = Set(),  // The pupil's own marks, and the hints so far.
   last_number: Int = 0,  // Numbers are never used again, so that an old one can't name a new clue.
   tracker: Tracker,
   blamed: List<Int>? = none,  // The clues behind the contradiction, while there is one.
@@ -28,6 +30,9 @@ pub type Session {
 
   // Some are blamed whenever there's no answer.
   claim @blamed is not none or @puzzle.has_answer()
+
+  // The sheet never keeps a mark that the grid has lost.
+  claim every mark in @sheet { @puzzle.grid.has(mark) }
 
   // A new clue's number is above every one that has been given.
   claim every number, _ in @puzzle.clues { number <= @last_number }
@@ -71,7 +76,7 @@ pub fn Session.run(edit self, command: Str, rest: Str) -> List<Text> {
   }
 
   // No command costs the pupil a mark that's still in the grid.
-  claim every mark in old @puzzle.sheet { @puzzle.sheet.has(mark) == @puzzle.grid.has(mark) }
+  claim every mark in old @sheet { @sheet.has(mark) == @puzzle.grid.has(mark) }
 
   // The old helper gets each addition and withdrawal that the puzzle does, and no others.
   claim every number, clue in @puzzle.clues {
@@ -111,7 +116,7 @@ pub fn Session.run(edit self, command: Str, rest: Str) -> List<Text> {
     ("why", _) => @justify(@checked_mark(rest))
     ("hint", "") => @give_hint()
     ("mark", _) => @write(@checked_mark(rest))
-    ("sheet", "") => @names.grid(@puzzle.sheet)
+    ("sheet", "") => @names.grid(@sheet)
     else => fail Refusal {
       message: "expected add CLUE, withdraw NUMBER, why MARK, mark MARK, hint, sheet, grid, clues or check",
     }
@@ -156,16 +161,16 @@ fn Session.withdraw(edit self, number: Int) -> List<Text> {
     other == number or @puzzle.clues.get(other) == (old @puzzle.clues).get(other)
   }
 
-  claim every mark in old @puzzle.sheet { @puzzle.sheet.has(mark) == @puzzle.grid.has(mark) }
+  claim every mark in old @sheet { @sheet.has(mark) == @puzzle.grid.has(mark) }
 
   var lines: List<Text> = ["Withdrew {@numbered(number)}"]
-  sheet_before = @puzzle.sheet
   survivors = @puzzle.withdraw(number)
   @helper.withdraw(number)
   @tracker.note_withdrawal(@puzzle.grid, survivors)
   if @blamed is not none { @blamed = conflict.find(@puzzle) }
-  erased = sheet_before.difference(@puzzle.sheet).keys()
-  lines + @report_change() + @labeled("Rubbed off the sheet:", erased)
+  erased = @sheet.filter(mark => not @puzzle.grid.has(mark))
+  @sheet.remove_all(erased)
+  lines + @report_change() + @labeled("Rubbed off the sheet:", erased.keys())
 }
 
 fn Session.numbered(self, number: Int) -> Text {
@@ -237,28 +242,27 @@ fn Session.justify(self, mark: Mark) -> List<Text> {
 
 fn Session.give_hint(edit self) -> List<Text> {
   // Whatever it puts on the sheet is one step from what was there already.
-  claim every mark in @puzzle.sheet {
-    (old @puzzle.sheet).has(mark) or any rule in @puzzle.grid.rules {
-      rule.gives == mark and every need in rule.needs { (old @puzzle.sheet).has(need) }
+  claim every mark in @sheet {
+    (old @sheet).has(mark) or any rule in @puzzle.grid.rules {
+      rule.gives == mark and every need in rule.needs { (old @sheet).has(need) }
     }
   }
 
-  claim every mark in old @puzzle.sheet { @puzzle.sheet.has(mark) }
+  claim every mark in old @sheet { @sheet.has(mark) }
 
   // Only a contradiction keeps it from adding a mark, while the grid has more.
-  claim if @blamed is none and @puzzle.sheet == old @puzzle.sheet {
-    every step in @puzzle.grid.trail.steps { @puzzle.sheet.has(step.gives) }
+  claim if @blamed is none and @sheet == old @sheet {
+    every step in @puzzle.grid.trail.steps { @sheet.has(step.gives) }
   }
 
   if @contradiction() is some(lines) { return lines }
-  proof a_clash_has_no_answer(@puzzle)
-  step = @puzzle.hint() else {
+  step = hints.next(@puzzle, @sheet) else {
     cell_count = 3 * @puzzle.size * @puzzle.size
-    if @puzzle.sheet.size == cell_count { return ["The puzzle is solved!"] }
+    if @sheet.size == cell_count { return ["The puzzle is solved!"] }
     return ["No hint: the sheet has every mark that the grid has."]
   }
 
-  if not @puzzle.write(step.gives) { panic("a hint is in the grid") }
+  @sheet.add(step.gives)
   @explained("Hint:", step)
 }
 
@@ -275,10 +279,14 @@ fn Session.explained(self, label: Str, step: Rule) -> List<Text> {
 }
 
 fn Session.write(edit self, mark: Mark) -> List<Text> {
-  claim every kept in old @puzzle.sheet { @puzzle.sheet.has(kept) }
+  claim every kept in old @sheet { @sheet.has(kept) }
 
   if @contradiction() is some(lines) { return lines }
-  if @puzzle.write(mark) { return ["Marked: {@names.mark(mark)}"] }
+  if @puzzle.grid.has(mark) {
+    @sheet.add(mark)
+    return ["Marked: {@names.mark(mark)}"]
+  }
+
   if @puzzle.grid.has(mark.opposite()) { return ["Not marked: the clues say otherwise."] }
   ["Not marked: the grid doesn't have that yet."]
 }

@@ -119,13 +119,13 @@ test "a guess or a wrong mark stays off the sheet" {
   expect session.say("mark Ben is with dog") == "Not marked: the clues say otherwise."
   expect session.say("mark Ben is with cat") == "Not marked: the grid doesn't have that yet."
   expect session.say("mark Ben is left of Ann") fails Refusal { .. }
-  expect session.puzzle.sheet.is_empty()
+  expect session.sheet.is_empty()
 }
 
 test "a withdrawal rubs out just the marks that have no reason left" {
   var session = session_after(["add Ann is with dog", "add Ann is not with cat", "hint", "hint"])
   expect session.say("withdraw 1").ends_with("cat\n  Rubbed off the sheet: Ann is with dog")
-  expect session.puzzle.sheet == Set.of([cross(ann, cat)])
+  expect session.sheet == Set.of([cross(ann, cat)])
   expect session.say("sheet").contains("Ann  .    .      .     |  .    x    .")
   expect session.say("hint") == "No hint: the sheet has every mark that the grid has."
 }
@@ -133,7 +133,7 @@ test "a withdrawal rubs out just the marks that have no reason left" {
 test "nothing goes on the sheet during a contradiction" {
   var session = session_after(["add Ann is with dog", "add Ben is with dog"])
   expect session.say(each("hint", "mark Ann is with dog")).starts_with("Contradiction!")
-  expect session.puzzle.sheet.is_empty()
+  expect session.sheet.is_empty()
 }
 
 test "hints alone solve a puzzle" {
