@@ -53,3 +53,17 @@ pub fn tick(a: Thing, b: Thing) -> Mark {
 pub fn cross(a: Thing, b: Thing) -> Mark { tick(a, b).opposite() }
 
 pub fn Mark.opposite(self) -> Mark { Mark { ..self, is_tick: not @is_tick } }
+
+// Cells go row by row: each person's pets and then their houses, and after those each pet's houses.
+pub fn Mark.cell_order(self) -> (Int, Int, Int, Int) {
+  (Int(@first.kind), @first.index, Int(@second.kind), @second.index)
+}
+
+// Marks are listed with the ticks before the crosses.
+pub fn Mark.list_order(self) -> (Bool, (Int, Int, Int, Int)) { (not @is_tick, @cell_order()) }
+
+// A tick for each cell, in order.
+pub fn all_ticks(size: Size) -> List<Mark> {
+  everything = Kind.all.flat_map(kind => things(kind, size))
+  everything.flat_map(a => everything.filter(b => Int(a.kind) < Int(b.kind)).map(b => tick(a, b)))
+}

@@ -272,10 +272,22 @@ fn Session.explained(self, label: Str, step: Rule) -> List<Text> {
     :taken => "a tick crosses out the rest of its row and column"
     :last_left => "it's the only choice left"
     :linked => "things that are together share their ticks and crosses"
+    :supposed(steps) => return @supposition(label, step.gives, steps)
   }
 
   var lines: List<Text> = ["{label} {@names.mark(step.gives)}", "  reason: {reason}"]
   lines + @labeled("using:", step.needs)
+}
+
+fn Session.supposition(self, label: Str, cross: Mark, steps: [Rule]) -> List<Text> {
+  last = steps.last() else panic("a clash takes a step")
+  var lines: List<Text> = [
+    "{label} {@names.mark(cross)}",
+    "  suppose: {@names.mark(cross.opposite())}",
+  ]
+
+  for step in steps { lines += @explained("then:", step).map(line => "  {line}") }
+  lines + ["  but: {@names.mark(last.gives.opposite())}"]
 }
 
 fn Session.write(edit self, mark: Mark) -> List<Text> {

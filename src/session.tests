@@ -1,5 +1,6 @@
 import ./old_helper { OldHelper }
-import ./samples { ann, cat }
+import ./samples { ann, cat, green }
+import ./supposing { Rulebook }
 
 fn Session.say(edit self, line: Str) -> Text {
   (command, rest) = line.cut(' ')
@@ -196,4 +197,35 @@ test "a contradiction that no single step shows is found too" {
   expect session.say(each("check", "hint", "mark Ann is not with dog")) == report
   _ = session.say("withdraw 3")
   expect session.say("check") == "The clues have more than one answer."
+}
+
+const ann_is_not_between = """
+    suppose: Ann is in green
+    then: Ann is not in red
+      reason: a tick crosses out the rest of its row and column
+      using: Ann is in green
+    then: Ben is not in green
+      reason: a tick crosses out the rest of its row and column
+      using: Ann is in green
+    then: Cy is not in green
+      reason: a tick crosses out the rest of its row and column
+      using: Ann is in green
+    then: Ben is not in red
+      reason: clue 1: Ben is next to Cy
+      using: Cy is not in green
+    then: Cy is not in red
+      reason: clue 1: Ben is next to Cy
+      using: Ben is not in green
+    then: Ann is in red
+      reason: it's the only choice left
+      using: Ben is not in red
+      using: Cy is not in red
+    but: Ann is not in red
+  """
+
+test "a supposition is laid out a step at a time" {
+  session = session_after(["add Ben is next to Cy"])
+  found = try Rulebook.new(session.puzzle.grid.rules).suppose(Set(), tick(ann, green))
+  expect session.explained("Hint:", found.step).join("\n")
+    == "Hint: Ann is not in green\n{ann_is_not_between}"
 }

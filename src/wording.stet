@@ -36,7 +36,7 @@ pub fn Names.mark(self, mark: Mark) -> Text {
 // Lists the ticks and then the crosses, in the grid's order. A row's crosses share a line.
 pub fn Names.list(self, marks: [Mark]) -> List<Text> {
   var lines = List<Text>()
-  for row in marks.sorted_by(mark => (row_of(mark), mark.second.index)).chunks_by(row_of) {
+  for row in marks.sorted_by(mark => mark.list_order()).chunks_by(row_of) {
     others = row[1..].map(mark => ", {@name(mark.second)}")
     lines.push(@mark(row[0]) + others.join(""))
   }

@@ -1,0 +1,94 @@
+// A slow solver, written from the words of NOTES.md. It shares only the plain rules with the
+// program, and tries every one of them in every round.
+import random
+import ./marks { Kind, Mark, Thing }
+import ./model { all_answers, all_clues }
+import ./puzzle { Puzzle }
+import ./rules { Rule }
+
+// A tick for each cell, in the order that `+` lists them.
+pub fn cells(size: Size) -> List<Mark> {
+  var ticks = List<Mark>()
+  for (kind, others) in [(Kind.person, Kind.all[1..]), (Kind.pet, Kind.all[2..])] {
+    for index in 0..size {
+      for other in others {
+        ticks += List.filled_by(size, at => Mark {
+          first: Thing { kind, index },
+          second: Thing { kind: other, index: at },
+          is_tick: true,
+        })
+      }
+    }
+  }
+
+  ticks
+}
+
+// Every mark, in the order that `+` lists them.
+pub fn marks_in_order(size: Size) -> List<Mark> {
+  cells(size) + cells(size).map(tick => tick.opposite())
+}
+
+fn round_after(rules: [Rule], marks: Set<Mark>) -> Set<Mark> {
+  var round = Set<Mark>()
+  for rule in rules {
+    if rule.needs.all(need => marks.has(need)) and not marks.has(rule.gives) {
+      round.add(rule.gives)
+    }
+  }
+
+  round
+}
+
+pub data Clash { tick: Mark, rounds: List<Set<Mark>>, cell: Mark }
+
+// The first clash that a tick in an empty cell leads to.
+pub fn clash_after(puzzle: Puzzle, known: Set<Mark>, tick: Mark) -> Clash? {
+  if known.has(tick) or known.has(tick.opposite()) { return none }
+  var marks = known.union(Set.of([tick])), rounds = List<Set<Mark>>()
+  loop {
+    round = round_after(puzzle.grid.rules, marks)
+    if round.is_empty() { return none }
+    marks.add_all(round)
+    rounds.push(round)
+    cell = cells(puzzle.size).first_where(it => marks.has(it) and marks.has(it.opposite()))
+    if cell is some(found) { return Clash { tick, rounds, cell: found } }
+  }
+}
+
+// Holds a supposition's steps, as what each gives and needs, to the clash that they should reach.
+pub fn Clash.check(self, size: Size, known: Set<Mark>, steps: [(Mark, Set<Mark>)]) {
+  given = steps.map(step => step.0)
+  last = given.last() else panic("a clash takes a step")
+  expect last == @cell or last == @cell.opposite()
+
+  in_order = @rounds.flat_map(round => marks_in_order(size).filter(mark => round.has(mark)))
+  expect given == in_order.filter(mark => given.has(mark))
+
+  var before = known.union(Set.of([@tick])), used = Set.of([last, last.opposite()])
+  for round in @rounds {
+    for (gives, needs) in steps {
+      if round.has(gives) { expect before.has_all(needs) }
+      used.add_all(needs)
+    }
+
+    before.extend(given.filter(mark => round.has(mark)))
+  }
+
+  expect before.has(last.opposite()) and used.has_all(Set.of(given))
+}
+
+// Its clues are true of one answer. None gives a tick outright, so plain steps often stop short.
+pub fn hard_puzzle(edit rng: random.Rng, size: Size) -> Puzzle {
+  secret = copy rng.choice(all_answers(size)) else panic("every size has an answer")
+  clues = all_clues(size).filter(clue => secret.fits(clue) and clue is not :together(_, _))
+  neighbors = clues.filter(clue => clue is :next_to(_, _) | :left_of(_, _))
+  var puzzle = Puzzle.new(size)
+  for number in 0..rng.below(3 * size) {
+    if rng.choice(if rng.below(2) == 0 { clues } else { neighbors }) is some(clue) {
+      puzzle.add(number, clue)
+    }
+  }
+
+  puzzle
+}
