@@ -6,6 +6,7 @@ import ./model { Answer, all_answers, all_clues }
 import ./puzzle { Puzzle }
 import ./reading { Step, clue_text, drawn, listed, mark_text, name_lines, steps_in }
 import ./script { Script }
+import ./solver { cells, within_reach }
 
 type User {
   size: Size,
@@ -54,6 +55,8 @@ fn User.answer_count(self, clues: [Clue]) -> Int {
 }
 
 fn User.fresh_grid(self) -> Set<Mark> { puzzle_of(@size, @clues.values()).grid.marks() }
+
+fn User.reach(self) -> Set<Mark> { within_reach(puzzle_of(@size, @clues.values())) }
 
 fn User.numbered(self, number: Int) -> Text { "clue {number}: {clue_text(@clues[number])}" }
 
@@ -204,8 +207,24 @@ fn User.look(edit self) {
   expect drawn(@size, drawing) == @fresh_grid()
   expect drawing[2 * @size + 2..] == (@blame else []) + ["The old helper agrees."]
 
-  amount = if @answer_count(@clues.values()) == 1 { "exactly one" } else { "more than one" }
-  expect @say("check") == (@blame else ["The clues have {amount} answer."])
+  expect @say("check") == (@blame else @verdict())
+}
+
+fn User.verdict(self) -> List<Text> {
+  if @answer_count(@clues.values()) != 1 { return ["The clues have more than one answer."] }
+  difficulty = if @fills_every_cell(@fresh_grid()) {
+    "Hints solve it without supposing."
+  } else if @fills_every_cell(@reach()) {
+    "Hints solve it by supposing."
+  } else {
+    "Hints can't finish it."
+  }
+
+  ["The clues have exactly one answer.", difficulty]
+}
+
+fn User.fills_every_cell(self, marks: Set<Mark>) -> Bool {
+  cells(@size).all(tick => marks.has(tick) or marks.has(tick.opposite()))
 }
 
 fn all_marks(size: Size) -> List<Mark> {

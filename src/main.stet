@@ -16,7 +16,7 @@ import ./script { Script }
 // withdraw NUMBER  take a clue back, with all that relied on it
 // clues            list the clues
 // grid             draw all that the clues give
-// check            say whether the clues have just one answer
+// check            say whether the clues have just one answer, and whether hints solve it
 // why MARK         trace a mark back to the clues
 // hint             put one more mark on the pupil's sheet, and say why
 // mark MARK        put the pupil's own mark on the sheet

@@ -6,6 +6,7 @@ import ./hints
 import ./marks { Clue, Mark, cross, tick }
 import ./old_helper { Helper, OldHelper }
 import ./puzzle { Puzzle }
+import ./reach
 import ./rules { Rule }
 import ./search
 import ./wording { Names }
@@ -226,9 +227,18 @@ fn Session.draw_grid(edit self) -> List<Text> {
 fn Session.check_answers(self) -> List<Text> {
   if @contradiction() is some(lines) { return lines }
   var trial = copy @puzzle
-  amount = if search.count_answers(edit trial, 2) == 1 { "exactly one" } else { "more than one" }
-  ["The clues have {amount} answer."]
+  if search.count_answers(edit trial, 2) > 1 { return ["The clues have more than one answer."] }
+  ["The clues have exactly one answer.", @difficulty()]
 }
+
+fn Session.difficulty(self) -> Text {
+  if @is_full(@puzzle.grid.marks()) { return "Hints solve it without supposing." }
+  if @is_full(reach.of(@puzzle).marks()) { return "Hints solve it by supposing." }
+  "Hints can't finish it."
+}
+
+// There's one mark to a cell, since the clues have an answer.
+fn Session.is_full(self, marks: Set<Mark>) -> Bool { marks.size == 3 * @puzzle.size * @puzzle.size }
 
 fn Session.justify(self, mark: Mark) -> List<Text> {
   if not @puzzle.grid.has(mark) { return ["That isn't in the grid."] }
@@ -257,8 +267,7 @@ fn Session.give_hint(edit self) -> List<Text> {
 
   if @contradiction() is some(lines) { return lines }
   step = hints.next(@puzzle, @sheet) else {
-    cell_count = 3 * @puzzle.size * @puzzle.size
-    if @sheet.size == cell_count { return ["The puzzle is solved!"] }
+    if @is_full(@sheet) { return ["The puzzle is solved!"] }
     return ["No hint: the sheet has every mark that the grid has."]
   }
 

@@ -154,7 +154,7 @@ test "a pupil isn't told that a true mark can't be deduced, just because the rul
     "add owl is with Ben or blue",
   ])
 
-  expect session.say("check") == "The clues have exactly one answer."
+  expect session.say("check") == "The clues have exactly one answer.\nHints solve it by supposing."
   expect session.say("mark owl is in blue") == "Not marked: the grid doesn't have that yet."
   for _ in 0..session.puzzle.grid.marks().size { expect session.say("hint").starts_with("Hint:") }
   expect session.say("hint") == "No hint: the sheet has every mark that the grid has."
@@ -179,7 +179,8 @@ test "check counts the answers" {
   var session = session_after(["add Ann is left of Ben", "add Ben is left of owl"])
   expect session.say("check") == "The clues have more than one answer."
   _ = session.say("add dog is next to Cy")
-  expect session.say("check") == "The clues have exactly one answer."
+  expect session.say("check")
+    == "The clues have exactly one answer.\nHints solve it without supposing."
 }
 
 test "a contradiction that no single step shows is found too" {
@@ -228,4 +229,39 @@ test "a supposition is laid out a step at a time" {
   found = try Rulebook.new(session.puzzle.grid.rules).suppose(Set(), tick(ann, green))
   expect session.explained("Hint:", found.step).join("\n")
     == "Hint: Ann is not in green\n{ann_is_not_between}"
+}
+
+test "check says when even supposing can't finish a puzzle" {
+  var session = Session.new(Names {
+    people: ["Ann", "Ben", "Cy", "Di", "Ed", "Flo", "Gus"],
+    pets: ["dog", "cat", "owl", "fish", "rat", "hen", "frog"],
+    houses: ["red", "green", "blue", "white", "pink", "grey", "gold"],
+  })
+
+  clues = """
+    dog is in red or green
+    cat is in green or blue
+    owl is in blue or white
+    fish is in white or pink
+    rat is in pink or grey
+    hen is in grey or gold
+    frog is in gold or red
+    red is with Ann or dog
+    green is with Ben or cat
+    blue is with Cy or owl
+    white is with Di or fish
+    pink is with Ed or rat
+    grey is with Flo or hen
+    gold is with Gus or frog
+    Ann is left of white
+    Ben is left of white
+    Cy is left of white
+    Di is left of pink
+    Di is not with fish
+    """
+  for at, clue in clues.lines() {
+    expect session.say("add {clue}").lines()[0] == "Added clue {at + 1}: {clue}"
+  }
+
+  expect session.say("check") == "The clues have exactly one answer.\nHints can't finish it."
 }

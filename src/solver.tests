@@ -56,6 +56,21 @@ pub fn clash_after(puzzle: Puzzle, known: Set<Mark>, tick: Mark) -> Clash? {
   }
 }
 
+// The clues need an answer.
+pub fn within_reach(puzzle: Puzzle) -> Set<Mark> {
+  var marks = Set<Mark>()
+  loop {
+    var found = round_after(puzzle.grid.rules, marks)
+    if found.is_empty() {
+      refuted = cells(puzzle.size).filter(tick => clash_after(puzzle, marks, tick) is not none)
+      found = Set.of(refuted.map(tick => tick.opposite()))
+    }
+
+    if found.is_empty() { return marks }
+    marks.add_all(found)
+  }
+}
+
 // Holds a supposition's steps, as what each gives and needs, to the clash that they should reach.
 pub fn Clash.check(self, size: Size, known: Set<Mark>, steps: [(Mark, Set<Mark>)]) {
   given = steps.map(step => step.0)

@@ -24,7 +24,7 @@ pub fn Store.has(self, mark: Mark) -> Bool { @trail.has(mark) }
 pub fn Store.marks(self) -> Set<Mark> {
   claim every mark: Mark { result.has(mark) == @has(mark) }
 
-  Set.of(@trail.places.keys())
+  @trail.marks()
 }
 
 pub fn Store.add(edit self, rules: [Rule]) {

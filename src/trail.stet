@@ -18,6 +18,12 @@ pub fn Trail.new() -> Trail { Trail { steps: [], places: Map() } }
 
 pub fn Trail.has(self, mark: Mark) -> Bool { @places.has(mark) }
 
+pub fn Trail.marks(self) -> Set<Mark> {
+  claim every mark: Mark { result.has(mark) == @has(mark) }
+
+  Set.of(@places.keys())
+}
+
 pub spec fn Trail.obeys(self, rule: Rule) -> Bool {
   if every need in rule.needs { @places.has(need) } { @places.has(rule.gives) } else { true }
 }
