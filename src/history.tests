@@ -6,7 +6,7 @@ import ./model { Answer, all_answers, all_clues }
 import ./puzzle { Puzzle }
 import ./reading { Step, clue_text, drawn, listed, mark_text, name_lines, steps_in }
 import ./script { Script }
-import ./solver { cells, within_reach }
+import ./solver { cells, round_after, within_reach }
 
 type User {
   size: Size,
@@ -15,10 +15,11 @@ type User {
   quiet_script: Script,  // This gets the same lines.
   clues: Map<Int, Clue> = Map(),
   last_number: Int = 0,
-  grid: Set<Mark>,  // As the lists of changes have told it.
+  grid: Set<Mark>,                          // As the lists of changes have told it.
   relied_on: Map<Mark, List<Int>> = Map(),  // The clues that `why` named for each of those marks.
+  reached: Set<Mark>? = none,
   blame: List<Text>? = none,  // The report of the contradiction, while there is one.
-  sheet: Set<Mark> = Set(),  // The hints and accepted marks, less those that were rubbed off.
+  sheet: Set<Mark> = Set(),   // The hints and accepted marks, less those that were rubbed off.
 }
 
 fn puzzle_of(size: Size, clues: [Clue]) -> Puzzle {
@@ -54,9 +55,16 @@ fn User.answer_count(self, clues: [Clue]) -> Int {
   @answers.count(answer => clues.all(clue => answer.fits(clue)))
 }
 
-fn User.fresh_grid(self) -> Set<Mark> { puzzle_of(@size, @clues.values()).grid.marks() }
+fn User.puzzle(self) -> Puzzle { puzzle_of(@size, @clues.values()) }
 
-fn User.reach(self) -> Set<Mark> { within_reach(puzzle_of(@size, @clues.values())) }
+fn User.fresh_grid(self) -> Set<Mark> { @puzzle().grid.marks() }
+
+// The slow solver's answer is kept until the clues change.
+fn User.reach(edit self) -> Set<Mark> {
+  marks = @reached else within_reach(@puzzle())
+  @reached = marks
+  marks
+}
 
 fn User.numbered(self, number: Int) -> Text { "clue {number}: {clue_text(@clues[number])}" }
 
@@ -79,12 +87,13 @@ fn User.withdraw(edit self, number: Int) {
   @clues.retain((kept, _) => kept != number)
   @read_change(reply[1..].filter(line => not line.starts_with("  Rubbed off the sheet: ")))
 
-  lost = @sheet.difference(@fresh_grid())
+  lost = if @blame is none { @sheet.difference(@reach()) } else { Set() }
   expect listed(reply, "Rubbed off the sheet:") == lost
   @sheet.remove_all(lost)
 }
 
 fn User.read_change(edit self, lines: [Text]) {
+  @reached = none
   if @answer_count(@clues.values()) == 0 { @read_blame(lines) } else { @read_lists(lines) }
 }
 
@@ -147,10 +156,10 @@ fn User.take_hint(edit self) {
   reply = @say("hint")
   if @blame is some(report) {
     expect reply == report
-  } else if @sheet != @grid {
+  } else if not round_after(@puzzle().grid.rules, @sheet).is_empty() {
     [step] = steps_in(reply, _ => "Hint:") else panic("a hint is one step")
     @check_step(step)
-    expect @sheet.has_all(step.needs) and @grid.has(step.gives) and not @sheet.has(step.gives)
+    expect @sheet.has_all(step.needs) and not @sheet.has(step.gives)
     @sheet.add(step.gives)
   } else if @sheet.count(mark => mark.is_tick) == 3 * @size {
     expect reply == ["The puzzle is solved!"]
@@ -159,20 +168,20 @@ fn User.take_hint(edit self) {
   }
 }
 
-// A reply may only speak for the clues if all of their answers bear it out. The grid can have less.
+// A reply may only speak for the clues if all of their answers bear it out. Hints can reach less.
 fn User.mark(edit self, mark: Mark) {
   reply = @say("mark {mark_text(mark)}")
   answers = @answers.filter(answer => @clues.all((_, clue) => answer.fits(clue)))
   if @blame is some(report) {
     expect reply == report
-  } else if @grid.has(mark) {
+  } else if @reach().has(mark) {
     expect reply == ["Marked: {mark_text(mark)}"] and answers.all(answer => answer.shows(mark))
     @sheet.add(mark)
-  } else if @grid.has(mark.opposite()) {
+  } else if @reach().has(mark.opposite()) {
     expect reply == ["Not marked: the clues say otherwise."]
     expect not answers.any(answer => answer.shows(mark))
   } else {
-    expect reply == ["Not marked: the grid doesn't have that yet."]
+    expect reply == ["Not marked: the hints don't reach that."]
   }
 }
 
@@ -202,6 +211,7 @@ fn User.look(edit self) {
   expect @say("clues") == if clues.is_empty() { ["There are no clues."] } else { clues }
 
   expect drawn(@size, @say("sheet")) == @sheet
+  expect @blame is not none or @reach().has_all(@sheet)
 
   drawing = @say("grid")
   expect drawn(@size, drawing) == @fresh_grid()
@@ -210,7 +220,7 @@ fn User.look(edit self) {
   expect @say("check") == (@blame else @verdict())
 }
 
-fn User.verdict(self) -> List<Text> {
+fn User.verdict(edit self) -> List<Text> {
   if @answer_count(@clues.values()) != 1 { return ["The clues have more than one answer."] }
   difficulty = if @fills_every_cell(@fresh_grid()) {
     "Hints solve it without supposing."
@@ -235,6 +245,10 @@ fn all_marks(size: Size) -> List<Mark> {
   })
 }
 
+fn User.beyond_the_grid(edit self) -> List<Mark> {
+  if @blame is none { @reach().difference(@grid).keys() } else { [] }
+}
+
 // These can't all be true, though on an emptier grid no single step shows it.
 fn User.add_mutual_neighbors(edit self) {
   pets = things(:pet, @size)
@@ -249,11 +263,14 @@ fn play(seed: u64, size: Size) {
   clues = all_clues(size)
   true_clues = clues.filter(clue => secret.fits(clue))
   any_marks = all_marks(size)
-  for _ in 0..60 {
+
+  // Clues about neighbors are the likeliest to need supposing.
+  neighbors = true_clues.filter(clue => clue is :next_to(_, _) | :left_of(_, _))
+  for _ in 0..75 {
     numbers = user.clues.keys()
     false_numbers = numbers.filter(number => not secret.fits(user.clues[number]))
     marks = if rng.below(2) == 0 { user.grid.keys() } else { any_marks }
-    match rng.below(20) {
+    match rng.below(25) {
       0..=2 => if rng.choice(true_clues) is some(clue) { user.add(clue) }
       3 => if rng.choice(clues) is some(clue) { user.add(clue) }
       4 => if rng.choice(numbers) is some(number) { user.add(copy user.clues[number]) }
@@ -263,6 +280,8 @@ fn play(seed: u64, size: Size) {
       11..=14 => for _ in 0..=rng.below(3 * size) { user.take_hint() }
       15 | 16 => if rng.choice(marks) is some(mark) { user.mark(mark) }
       17 | 18 => if rng.choice(marks) is some(mark) { user.ask_why(mark) }
+      19..=21 => if rng.choice(neighbors) is some(clue) { user.add(clue) }
+      22 | 23 => if rng.choice(user.beyond_the_grid()) is some(mark) { user.mark(mark) }
       else => user.look()
     }
   }

@@ -62,6 +62,10 @@ pub fn Mark.cell_order(self) -> (Int, Int, Int, Int) {
 // Marks are listed with the ticks before the crosses.
 pub fn Mark.list_order(self) -> (Bool, (Int, Int, Int, Int)) { (not @is_tick, @cell_order()) }
 
+pub spec fn Mark.is_a_tick_in(self, size: Size) -> Bool {
+  is_cell(size, @first, @second) and self == tick(@first, @second)
+}
+
 // A tick for each cell, in order.
 pub fn all_ticks(size: Size) -> List<Mark> {
   everything = Kind.all.flat_map(kind => things(kind, size))

@@ -1,9 +1,26 @@
 // Finds the marks that are within reach: those that plain steps and suppositions give from the
 // clues. They're worked out afresh for each command that needs them, and never enter the grid.
-import ./marks { all_ticks }
+import ./marks { Mark, all_ticks }
 import ./puzzle { Puzzle }
-import ./supposing { Rulebook }
+import ./rules { Rule }
+import ./supposing { Rulebook, can_stand, is_settled }
 import ./trail { Trail }
+
+// What "within reach" means. Solvers start from nothing, and go on in any order until they're
+// stuck. A mark is within reach if there's no way to be stuck without it.
+pub spec fn is_within_reach(puzzle: Puzzle, mark: Mark) -> Bool {
+  opaque
+  every marks: SpecSet<Mark> {
+    if is_stuck(puzzle.grid.rules, puzzle.size, marks) { marks.has(mark) }
+  }
+}
+
+// No plain step adds to these marks, and no supposition adds a cross.
+spec fn is_stuck(rules: [Rule], size: Size, marks: SpecSet<Mark>) -> Bool {
+  is_settled(rules, marks) and every tick: Mark {
+    if tick.is_a_tick_in(size) { marks.has(tick.opposite()) or can_stand(rules, marks, tick) }
+  }
+}
 
 // Every mark that's within reach, each with the step that gave it. The clues need an answer.
 pub fn of(puzzle: Puzzle) -> Trail {
@@ -22,4 +39,14 @@ pub fn of(puzzle: Puzzle) -> Trail {
 
     if not has_grown { return trail }
   }
+}
+
+// Those of the marks that are within reach. Nothing is supposed if the grid has filled their cells.
+pub fn among(puzzle: Puzzle, marks: Set<Mark>) -> Set<Mark> {
+  if marks.all(mark => puzzle.grid.has(mark) or puzzle.grid.has(mark.opposite())) {
+    return marks.filter(mark => puzzle.grid.has(mark))
+  }
+
+  trail = of(puzzle)
+  marks.filter(mark => trail.has(mark))
 }

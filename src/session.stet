@@ -6,7 +6,7 @@ import ./hints
 import ./marks { Clue, Mark, cross, tick }
 import ./old_helper { Helper, OldHelper }
 import ./puzzle { Puzzle }
-import ./reach
+import ./reach { is_within_reach }
 import ./rules { Rule }
 import ./search
 import ./wording { Names }
@@ -32,8 +32,10 @@ pub type Session {
   // Some are blamed whenever there's no answer.
   claim @blamed is not none or @puzzle.has_answer()
 
-  // The sheet never keeps a mark that the grid has lost.
-  claim every mark in @sheet { @puzzle.grid.has(mark) }
+  // While the clues have an answer, the sheet's marks are all within reach of them.
+  claim if @puzzle.has_answer() {
+    every mark in @sheet { is_within_reach(@puzzle, mark) }
+  }
 
   // A new clue's number is above every one that has been given.
   claim every number, _ in @puzzle.clues { number <= @last_number }
@@ -76,8 +78,10 @@ pub fn Session.run(edit self, command: Str, rest: Str) -> List<Text> {
     @puzzle.clues.has(number) != (command == "withdraw" and rest.to_int() == number)
   }
 
-  // No command costs the pupil a mark that's still in the grid.
-  claim every mark in old @sheet { @sheet.has(mark) == @puzzle.grid.has(mark) }
+  // No command costs the pupil a mark that's still within reach, or any during a contradiction.
+  claim every mark in old @sheet {
+    @sheet.has(mark) == (@blamed is not none or is_within_reach(@puzzle, mark))
+  }
 
   // The old helper gets each addition and withdrawal that the puzzle does, and no others.
   claim every number, clue in @puzzle.clues {
@@ -162,14 +166,19 @@ fn Session.withdraw(edit self, number: Int) -> List<Text> {
     other == number or @puzzle.clues.get(other) == (old @puzzle.clues).get(other)
   }
 
-  claim every mark in old @sheet { @sheet.has(mark) == @puzzle.grid.has(mark) }
+  claim every mark: Mark {
+    @sheet.has(mark)
+      == ((old @sheet).has(mark) and (@blamed is not none or is_within_reach(@puzzle, mark)))
+  }
 
   var lines: List<Text> = ["Withdrew {@numbered(number)}"]
   survivors = @puzzle.withdraw(number)
   @helper.withdraw(number)
   @tracker.note_withdrawal(@puzzle.grid, survivors)
   if @blamed is not none { @blamed = conflict.find(@puzzle) }
-  erased = @sheet.filter(mark => not @puzzle.grid.has(mark))
+
+  // Nothing is rubbed off during a contradiction. The withdrawal that ends it catches up.
+  erased = if @blamed is none { @sheet.difference(reach.among(@puzzle, @sheet)) } else { Set() }
   @sheet.remove_all(erased)
   lines + @report_change() + @labeled("Rubbed off the sheet:", erased.keys())
 }
@@ -303,11 +312,12 @@ fn Session.write(edit self, mark: Mark) -> List<Text> {
   claim every kept in old @sheet { @sheet.has(kept) }
 
   if @contradiction() is some(lines) { return lines }
-  if @puzzle.grid.has(mark) {
+  reached = reach.among(@puzzle, Set.of([mark, mark.opposite()]))
+  if reached.has(mark) {
     @sheet.add(mark)
     return ["Marked: {@names.mark(mark)}"]
   }
 
-  if @puzzle.grid.has(mark.opposite()) { return ["Not marked: the clues say otherwise."] }
-  ["Not marked: the grid doesn't have that yet."]
+  if reached.has(mark.opposite()) { return ["Not marked: the clues say otherwise."] }
+  ["Not marked: the hints don't reach that."]
 }

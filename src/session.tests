@@ -7,9 +7,10 @@ fn Session.say(edit self, line: Str) -> Text {
   @run(command, rest else "").join("\n")
 }
 
-fn session_after(lines: [Str]) -> Session {
+fn session_after(lines: [Str], is_quiet: Bool = false) -> Session {
   names = samples.names
-  var session = Session.new(Names { people: names[..3], pets: names[3..6], houses: names[6..] })
+  var session =
+    Session.new(Names { people: names[..3], pets: names[3..6], houses: names[6..] }, is_quiet)
   for line in lines { _ = session.say(line) }
   session
 }
@@ -118,7 +119,7 @@ test "a hint uses the pupil's own marks, and not the reason in the grid" {
 test "a guess or a wrong mark stays off the sheet" {
   var session = session_after(["add Ann is with dog"])
   expect session.say("mark Ben is with dog") == "Not marked: the clues say otherwise."
-  expect session.say("mark Ben is with cat") == "Not marked: the grid doesn't have that yet."
+  expect session.say("mark Ben is with cat") == "Not marked: the hints don't reach that."
   expect session.say("mark Ben is left of Ann") fails Refusal { .. }
   expect session.sheet.is_empty()
 }
@@ -146,7 +147,7 @@ test "hints alone solve a puzzle" {
 }
 
 // Ben has to be in blue, so the last clue puts the owl there either way. No rule goes by cases.
-test "a pupil isn't told that a true mark can't be deduced, just because the rules stop short" {
+test "a pupil can make a true mark that the grid's rules stop short of" {
   var session = session_after([
     "add Ann is in red",
     "add cat is in green",
@@ -155,9 +156,9 @@ test "a pupil isn't told that a true mark can't be deduced, just because the rul
   ])
 
   expect session.say("check") == "The clues have exactly one answer.\nHints solve it by supposing."
-  expect session.say("mark owl is in blue") == "Not marked: the grid doesn't have that yet."
-  for _ in 0..session.puzzle.grid.marks().size { expect session.say("hint").starts_with("Hint:") }
-  expect session.say("hint") == "No hint: the sheet has every mark that the grid has."
+  expect session.say("mark owl is in blue") == "Marked: owl is in blue"
+  for _ in 1..27 { expect session.say("hint").starts_with("Hint:") }
+  expect session.say("hint") == "The puzzle is solved!"
 }
 
 test "why follows the recorded reasons, which change when a clue goes" {
@@ -264,4 +265,44 @@ test "check says when even supposing can't finish a puzzle" {
   }
 
   expect session.say("check") == "The clues have exactly one answer.\nHints can't finish it."
+}
+
+test "a mark is accepted if it's within reach, and goes when it no longer is" {
+  var session = session_after(["add Ben is next to Cy"], is_quiet: true)
+  expect session.say("mark Ann is in green") == "Not marked: the clues say otherwise."
+  expect session.say("mark Ann is in red") == "Not marked: the hints don't reach that."
+  expect session.say("mark Ann is not in green") == "Marked: Ann is not in green"
+  expect session.say("add Ann is not in red") == "Added clue 2: Ann is not in red"
+  expect session.say("mark Ann is in blue") == "Marked: Ann is in blue"
+  expect session.say("withdraw 1") == """
+    Withdrew clue 1: Ben is next to Cy
+      Rubbed off the sheet: Ann is in blue
+      Rubbed off the sheet: Ann is not in green
+    """
+  expect session.say("mark Ann is not in green") == "Not marked: the hints don't reach that."
+}
+
+test "a mark that the grid loses stays on the sheet while it's within reach" {
+  var session =
+    session_after(["add Ann is not in green", "hint", "add Ben is next to Cy"], is_quiet: true)
+
+  expect session.say("withdraw 1") == "Withdrew clue 1: Ann is not in green"
+  expect not session.puzzle.grid.has(cross(ann, green))
+  expect session.say("add Cy is next to Ben") == "Added clue 3: Cy is next to Ben"
+  expect session.say("withdraw 2") == "Withdrew clue 2: Ben is next to Cy"
+  expect session.say("withdraw 3")
+    == "Withdrew clue 3: Cy is next to Ben\n  Rubbed off the sheet: Ann is not in green"
+}
+
+test "nothing is rubbed off during a contradiction, and the withdrawal that ends it catches up" {
+  var session = session_after(["add Ben is next to Cy", "mark Ann is not in green"], is_quiet: true)
+  for line in ["add Ann is with dog", "add Ann is not with dog"] { _ = session.say(line) }
+  expect session.say("withdraw 1") == """
+    Withdrew clue 1: Ben is next to Cy
+    Contradiction! These clues can't all be true:
+      clue 2: Ann is with dog
+      clue 3: Ann is not with dog
+    """
+  expect session.say("withdraw 3")
+    == "Withdrew clue 3: Ann is not with dog\n  Rubbed off the sheet: Ann is not in green"
 }

@@ -29,7 +29,7 @@ pub fn marks_in_order(size: Size) -> List<Mark> {
   cells(size) + cells(size).map(tick => tick.opposite())
 }
 
-fn round_after(rules: [Rule], marks: Set<Mark>) -> Set<Mark> {
+pub fn round_after(rules: [Rule], marks: Set<Mark>) -> Set<Mark> {
   var round = Set<Mark>()
   for rule in rules {
     if rule.needs.all(need => marks.has(need)) and not marks.has(rule.gives) {

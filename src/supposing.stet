@@ -2,6 +2,24 @@
 import ./marks { Mark }
 import ./rules { Rule }
 
+// No plain step adds to these marks.
+pub spec fn is_settled(rules: [Rule], marks: SpecSet<Mark>) -> Bool {
+  every rule in rules {
+    marks.has(rule.gives) or any need in rule.needs { not marks.has(need) }
+  }
+}
+
+// Plain steps from the known marks and the tick come to an end without a clash.
+pub spec fn can_stand(rules: [Rule], known: SpecSet<Mark>, tick: Mark) -> Bool {
+  any end: SpecSet<Mark> {
+    end.has_all(known) and end.has(tick) and is_settled(rules, end) and has_no_clash(end)
+  }
+}
+
+pub spec fn has_no_clash(marks: SpecSet<Mark>) -> Bool {
+  every mark: Mark { not marks.has(mark) or not marks.has(mark.opposite()) }
+}
+
 // The plain rules, indexed so that a round only looks at those that a new mark could set off.
 pub type Rulebook {
   pub readonly rules: [Rule],
