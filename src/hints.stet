@@ -1,11 +1,23 @@
 // Finds the pupil's next step, from the marks that are on their sheet.
-import ./marks { Mark }
+import ./marks { Mark, all_ticks }
 import ./puzzle { Puzzle }
 import ./rules { Rule }
+import ./supposing { Rulebook, is_allowed }
+
+// It only supposes when there's no plain step.
+pub fn next(puzzle: Puzzle, sheet: Set<Mark>) -> Rule? {
+  claim if result is some(step) {
+    is_allowed(puzzle.grid.rules, puzzle.size, step)
+      and not sheet.has(step.gives)
+      and every need in step.needs { sheet.has(need) }
+  }
+
+  plain_step(puzzle, sheet) else quickest_supposition(puzzle, sheet)
+}
 
 // A step that the pupil can take from the sheet. The grid's recorded reasons won't do, since they
 // may use marks that the pupil hasn't made. A tick is more use than a cross, so it comes first.
-pub fn next(puzzle: Puzzle, sheet: Set<Mark>) -> Rule? {
+fn plain_step(puzzle: Puzzle, sheet: Set<Mark>) -> Rule? {
   claim if result is some(step) {
     puzzle.grid.rules.has(step)
       and not sheet.has(step.gives)
@@ -25,4 +37,11 @@ pub fn next(puzzle: Puzzle, sheet: Set<Mark>) -> Rule? {
 
   puzzle.grid.rules.first_where(rule => rule.gives.is_tick and rule.is_next_step(sheet))
     else puzzle.grid.rules.first_where(rule => rule.is_next_step(sheet))
+}
+
+// A tie goes to the first cell.
+fn quickest_supposition(puzzle: Puzzle, sheet: Set<Mark>) -> Rule? {
+  book = Rulebook.new(puzzle.grid.rules)
+  refutations = all_ticks(puzzle.size).filter_map(tick => book.suppose(sheet, tick))
+  refutations.min_by(found => found.rounds)?.step
 }

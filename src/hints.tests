@@ -1,9 +1,10 @@
 import random
 import ./marks { Clue }
 import ./model { all_clues, answers_to }
+import ./solver { hard_puzzle, quickest_clash, round_after, within_reach }
 
 // The pupil takes hints and jumps ahead, while clues come and go.
-test "a hint follows from the sheet and the one clue that it names" (seed: u64) {
+test "a plain hint follows from the sheet and the one clue that it names" (seed: u64) {
   var rng = random.new(seed), puzzle = Puzzle.new(3), sheet = Set<Mark>()
   clues = all_clues(3)
   for number in 0..40 {
@@ -14,7 +15,7 @@ test "a hint follows from the sheet and the one clue that it names" (seed: u64) 
         sheet.retain(mark => puzzle.grid.has(mark))
       }
       3 => if rng.choice(puzzle.grid.marks().keys()) is some(mark) { sheet.add(mark) }
-      else => if next(puzzle, sheet) is some(step) {
+      else => if plain_step(puzzle, sheet) is some(step) {
         var named = List<Clue>()
         if step.basis is :clue(cited) { named.push(puzzle.clues[cited]) }
         expect step.needs.all(need => sheet.has(need))
@@ -26,4 +27,20 @@ test "a hint follows from the sheet and the one clue that it names" (seed: u64) 
       }
     }
   }
+}
+
+test "hints suppose the slow solver's ticks, and end with all that's within reach" (seed: u64) {
+  set_time_limit(120s)
+  var rng = random.new(seed), sheet = Set<Mark>()
+  puzzle = hard_puzzle(edit rng, each(3, 4))
+  while next(puzzle, sheet) is some(step) {
+    if step.basis is :supposed(_) {
+      expect round_after(puzzle.grid.rules, sheet).is_empty()
+      expect quickest_clash(puzzle, sheet)?.tick == step.gives.opposite()
+    }
+
+    expect sheet.has_all(Set.of(step.needs)) and sheet.add(step.gives)
+  }
+
+  expect sheet == within_reach(puzzle)
 }

@@ -4,9 +4,9 @@ import random
 import ./marks { Clue, Mark, cross, things, tick }
 import ./model { Answer, all_answers, all_clues }
 import ./puzzle { Puzzle }
-import ./reading { Step, clue_text, drawn, listed, mark_text, name_lines, steps_in }
+import ./reading { Step, Supposition, clue_text, drawn, listed, mark_text, moves_in, name_lines }
 import ./script { Script }
-import ./solver { cells, round_after, within_reach }
+import ./solver { Clash, cells, quickest_clash, round_after, within_reach }
 
 type User {
   size: Size,
@@ -152,19 +152,37 @@ fn User.check_step(self, step: Step) {
   }
 }
 
+fn User.check_supposition(self, supposition: Supposition, known: Set<Mark>, clash: Clash) {
+  Supposition { gives, tick: supposed, steps, but } = supposition
+  expect supposed == clash.tick and gives == supposed.opposite()
+  expect steps.last()?.gives == but.opposite()
+  for step in steps { @check_step(step) }
+  clash.check(@size, known, steps.map(step => (step.gives, step.needs)))
+}
+
+// Goes on until they run out, which is where they suppose.
+fn User.take_all_hints(edit self) {
+  while @blame is none and @reach() != @sheet { @take_hint() }
+  @take_hint()
+}
+
 fn User.take_hint(edit self) {
   reply = @say("hint")
   if @blame is some(report) {
     expect reply == report
   } else if not round_after(@puzzle().grid.rules, @sheet).is_empty() {
-    [step] = steps_in(reply, _ => "Hint:") else panic("a hint is one step")
+    [:plain(step)] = moves_in(reply, _ => "Hint:") else panic("expected one plain step")
     @check_step(step)
     expect @sheet.has_all(step.needs) and not @sheet.has(step.gives)
     @sheet.add(step.gives)
+  } else if quickest_clash(@puzzle(), @sheet) is some(clash) {
+    [:supposed(supposition)] = moves_in(reply, _ => "Hint:") else panic("expected a supposition")
+    @check_supposition(supposition, @sheet, clash)
+    @sheet.add(supposition.gives)
   } else if @sheet.count(mark => mark.is_tick) == 3 * @size {
     expect reply == ["The puzzle is solved!"]
   } else {
-    expect reply == ["No hint: the sheet has every mark that the grid has."]
+    expect reply == ["No hint: supposing gives nothing more."] and @reach() == @sheet
   }
 }
 
@@ -193,9 +211,9 @@ fn User.ask_why(edit self, mark: Mark) {
     return
   }
 
-  steps = steps_in(reply, at => "Step {at + 1}:")
   var shown = Set<Mark>(), used = Set.of([mark])
-  for step in steps {
+  for move in moves_in(reply, at => "Step {at + 1}:") {
+    :plain(step) = move else panic("the grid never supposes")
     @check_step(step)
     expect shown.has_all(step.needs) and not shown.has(step.gives)
     shown.add(step.gives)
@@ -266,11 +284,11 @@ fn play(seed: u64, size: Size) {
 
   // Clues about neighbors are the likeliest to need supposing.
   neighbors = true_clues.filter(clue => clue is :next_to(_, _) | :left_of(_, _))
-  for _ in 0..75 {
+  for _ in 0..78 {
     numbers = user.clues.keys()
     false_numbers = numbers.filter(number => not secret.fits(user.clues[number]))
     marks = if rng.below(2) == 0 { user.grid.keys() } else { any_marks }
-    match rng.below(25) {
+    match rng.below(26) {
       0..=2 => if rng.choice(true_clues) is some(clue) { user.add(clue) }
       3 => if rng.choice(clues) is some(clue) { user.add(clue) }
       4 => if rng.choice(numbers) is some(number) { user.add(copy user.clues[number]) }
@@ -282,6 +300,7 @@ fn play(seed: u64, size: Size) {
       17 | 18 => if rng.choice(marks) is some(mark) { user.ask_why(mark) }
       19..=21 => if rng.choice(neighbors) is some(clue) { user.add(clue) }
       22 | 23 => if rng.choice(user.beyond_the_grid()) is some(mark) { user.mark(mark) }
+      24 => user.take_all_hints()
       else => user.look()
     }
   }

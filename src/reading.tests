@@ -76,19 +76,48 @@ pub fn drawn(size: Size, lines: [Text]) -> Set<Mark> {
 }
 
 // A hint, or one step of a `why`.
-pub data Step { gives: Mark, reason: Text, needs: Set<Mark> }
+pub type Move = plain(Step) | supposed(Supposition)
 
-// `label` gives the start of each step's first line, from its position.
-pub fn steps_in(lines: [Text], label: fn(Int) -> Text) -> List<Step> {
-  var steps = List<Step>(), rest = lines
-  while not rest.is_empty() {
-    heading = rest[0].strip_prefix("{label(steps.size)} ") else panic("not a step: {rest[0]}")
-    [gives] = marks_in(heading) else panic("a step gives one mark")
-    reason = rest[1].strip_prefix("  reason: ") else panic("not a reason: {rest[1]}")
-    using_count = rest[2..].find_where(line => not line.starts_with("  using: ")) else rest.size - 2
-    steps.push(Step { gives, reason, needs: listed(rest[..2 + using_count], "using:") })
-    rest = rest[2 + using_count..]
+pub data Step { gives: Mark, reason: Text, needs: Set<Mark> }
+pub data Supposition { gives: Mark, tick: Mark, steps: List<Step>, but: Mark }
+
+fn mark_after(label: Str, line: Str) -> Mark {
+  text = line.strip_prefix("{label} ") else panic("expected {label} in: {line}")
+  [mark] = marks_in(text) else panic("not one mark: {line}")
+  mark
+}
+
+// Each line that isn't indented, along with those below it that are.
+fn paragraphs(lines: [Text]) -> List<List<Text>> {
+  var found = List<List<Text>>()
+  for line in lines {
+    if not line.starts_with(" ") { found.push([]) }
+    found[found.size - 1].push(line)
   }
 
-  steps
+  found
+}
+
+fn step_in(lines: [Text], label: Str) -> Step {
+  reason = lines[1].strip_prefix("  reason: ") else panic("not a reason: {lines[1]}")
+  expect lines[2..].all(line => line.starts_with("  using: "))
+  Step { gives: mark_after(label, lines[0]), reason, needs: listed(lines, "using:") }
+}
+
+fn move_in(lines: [Text], label: Str) -> Move {
+  if not lines[1].starts_with("  suppose: ") { return :plain(step_in(lines, label)) }
+  middle = lines[2..lines.size - 1].map(line => "{line.strip_prefix("  ") else panic("{line}")}")
+  :supposed(Supposition {
+    gives: mark_after(label, lines[0]),
+    tick: mark_after("  suppose:", lines[1]),
+    steps: paragraphs(middle).map(step => step_in(step, "then:")),
+    but: mark_after("  but:", lines[lines.size - 1]),
+  })
+}
+
+// `label` gives the start of each move's first line, from its position.
+pub fn moves_in(lines: [Text], label: fn(Int) -> Text) -> List<Move> {
+  var moves = List<Move>()
+  for at, paragraph in paragraphs(lines) { moves.push(move_in(paragraph, label(at))) }
+  moves
 }

@@ -9,6 +9,7 @@ import ./puzzle { Puzzle }
 import ./reach { is_within_reach }
 import ./rules { Rule }
 import ./search
+import ./supposing { is_allowed }
 import ./wording { Names }
 
 // A line that can't be carried out.
@@ -262,8 +263,10 @@ fn Session.justify(self, mark: Mark) -> List<Text> {
 fn Session.give_hint(edit self) -> List<Text> {
   // Whatever it puts on the sheet is one step from what was there already.
   claim every mark in @sheet {
-    (old @sheet).has(mark) or any rule in @puzzle.grid.rules {
-      rule.gives == mark and every need in rule.needs { (old @sheet).has(need) }
+    (old @sheet).has(mark) or any step: Rule {
+      is_allowed(@puzzle.grid.rules, @puzzle.size, step)
+        and step.gives == mark
+        and every need in step.needs { (old @sheet).has(need) }
     }
   }
 
@@ -277,7 +280,7 @@ fn Session.give_hint(edit self) -> List<Text> {
   if @contradiction() is some(lines) { return lines }
   step = hints.next(@puzzle, @sheet) else {
     if @is_full(@sheet) { return ["The puzzle is solved!"] }
-    return ["No hint: the sheet has every mark that the grid has."]
+    return ["No hint: supposing gives nothing more."]
   }
 
   @sheet.add(step.gives)

@@ -1,6 +1,5 @@
 import ./old_helper { OldHelper }
 import ./samples { ann, cat, green }
-import ./supposing { Rulebook }
 
 fn Session.say(edit self, line: Str) -> Text {
   (command, rest) = line.cut(' ')
@@ -129,7 +128,7 @@ test "a withdrawal rubs out just the marks that have no reason left" {
   expect session.say("withdraw 1").ends_with("cat\n  Rubbed off the sheet: Ann is with dog")
   expect session.sheet == Set.of([cross(ann, cat)])
   expect session.say("sheet").contains("Ann  .    .      .     |  .    x    .")
-  expect session.say("hint") == "No hint: the sheet has every mark that the grid has."
+  expect session.say("hint") == "No hint: supposing gives nothing more."
 }
 
 test "nothing goes on the sheet during a contradiction" {
@@ -225,11 +224,66 @@ const ann_is_not_between = """
     but: Ann is not in red
   """
 
-test "a supposition is laid out a step at a time" {
-  session = session_after(["add Ben is next to Cy"])
-  found = try Rulebook.new(session.puzzle.grid.rules).suppose(Set(), tick(ann, green))
-  expect session.explained("Hint:", found.step).join("\n")
-    == "Hint: Ann is not in green\n{ann_is_not_between}"
+test "a hint supposes when there's no plain step, and puts just the cross on the sheet" {
+  var session = session_after(["add Ben is next to Cy"])
+  expect session.say("hint") == "Hint: Ann is not in green\n{ann_is_not_between}"
+  expect session.say("hint") == "No hint: supposing gives nothing more."
+  expect session.sheet == Set.of([cross(ann, green)]) and session.puzzle.grid.marks().is_empty()
+  expect session.say("grid").ends_with("The old helper agrees.")
+}
+
+test "a hint supposes from the sheet, and picks the tick that clashes in the fewest rounds" {
+  var session = session_after(["add Ben is next to Cy", "add Ann is not in red"])
+  expect session.say("hint") == "Hint: Ann is not in red\n  reason: clue 2: Ann is not in red"
+  expect session.say("hint") == """
+    Hint: Ben is not in blue
+      suppose: Ben is in blue
+      then: Ben is not in red
+        reason: a tick crosses out the rest of its row and column
+        using: Ben is in blue
+      then: Ben is not in green
+        reason: a tick crosses out the rest of its row and column
+        using: Ben is in blue
+      then: Cy is in red
+        reason: it's the only choice left
+        using: Ann is not in red
+        using: Ben is not in red
+      then: Cy is not in red
+        reason: clue 1: Ben is next to Cy
+        using: Ben is not in green
+      but: Cy is in red
+    """
+  expect session.say("hint") == """
+    Hint: Ann is not in green
+      suppose: Ann is in green
+      then: Ben is not in green
+        reason: a tick crosses out the rest of its row and column
+        using: Ann is in green
+      then: Cy is not in green
+        reason: a tick crosses out the rest of its row and column
+        using: Ann is in green
+      then: Ben is in red
+        reason: it's the only choice left
+        using: Ben is not in green, blue
+      then: Ben is not in red
+        reason: clue 1: Ben is next to Cy
+        using: Cy is not in green
+      but: Ben is in red
+    """
+}
+
+test "hints finish a puzzle that needs supposing, and check says so whatever is on the sheet" {
+  var session = session_after(["add dog is next to Cy", "add owl is left of Cy"])
+  expect session.say("check") == "The clues have more than one answer."
+  _ = session.say("add dog is next to Ben")
+  by_supposing = "The clues have exactly one answer.\nHints solve it by supposing."
+  expect session.say("check") == by_supposing
+  expect session.say("mark Ann is with dog") == "Marked: Ann is with dog"
+  for _ in 1..27 { expect session.say("hint").starts_with("Hint:") }
+  expect session.say("hint") == "The puzzle is solved!" and session.say("check") == by_supposing
+
+  _ = session.say("add Ann is in green")
+  expect session.say("check").ends_with("one answer.\nHints solve it without supposing.")
 }
 
 test "check says when even supposing can't finish a puzzle" {

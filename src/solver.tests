@@ -56,6 +56,17 @@ pub fn clash_after(puzzle: Puzzle, known: Set<Mark>, tick: Mark) -> Clash? {
   }
 }
 
+pub fn quickest_clash(puzzle: Puzzle, known: Set<Mark>) -> Clash? {
+  var best: Clash? = none
+  for tick in cells(puzzle.size) {
+    clash = clash_after(puzzle, known, tick) else continue
+    if best is some(first) and first.rounds.size <= clash.rounds.size { continue }
+    best = clash
+  }
+
+  best
+}
+
 // The clues need an answer.
 pub fn within_reach(puzzle: Puzzle) -> Set<Mark> {
   var marks = Set<Mark>()

@@ -2,6 +2,32 @@
 import ./marks { Mark }
 import ./rules { Rule }
 
+// The step is one of the rules, or a supposition whose own steps all are.
+pub spec fn is_allowed(rules: [Rule], size: Size, step: Rule) -> Bool {
+  rules.has(step) or is_supposition(rules, size, step)
+}
+
+// From the marks that it needs and the tick that it crosses out, its steps lead to a clash.
+pub spec fn is_supposition(rules: [Rule], size: Size, step: Rule) -> Bool {
+  :supposed(steps) = step.basis else return false
+  last = steps.last() else return false
+  start = step.needs + [step.gives.opposite()]
+  step.gives.opposite().is_a_tick_in(size)
+    and is_chain(rules, start, steps)
+    and is_known(start, steps, last.gives.opposite())
+}
+
+// Each step is one of the rules, and uses only the starting marks and the steps before it.
+spec fn is_chain(rules: [Rule], start: [Mark], steps: [Rule]) -> Bool {
+  every at, step in steps {
+    rules.has(step) and every need in step.needs { is_known(start, steps[..at], need) }
+  }
+}
+
+spec fn is_known(start: [Mark], steps: [Rule], mark: Mark) -> Bool {
+  start.has(mark) or any step in steps { step.gives == mark }
+}
+
 // No plain step adds to these marks.
 pub spec fn is_settled(rules: [Rule], marks: SpecSet<Mark>) -> Bool {
   every rule in rules {
