@@ -6,7 +6,7 @@ import ./model { Answer, all_answers, all_clues }
 import ./puzzle { Puzzle }
 import ./reading { Step, Supposition, clue_text, drawn, listed, mark_text, moves_in, name_lines }
 import ./script { Script }
-import ./solver { Clash, cells, quickest_clash, round_after, within_reach }
+import ./solver { cells, quickest_clash, round_after, within_reach }
 
 type User {
   size: Size,
@@ -152,12 +152,21 @@ fn User.check_step(self, step: Step) {
   }
 }
 
-fn User.check_supposition(self, supposition: Supposition, known: Set<Mark>, clash: Clash) {
+// Its steps follow, and the clash needs each of them. Returns the other marks that it relies on.
+fn User.check_supposition(self, supposition: Supposition) -> Set<Mark> {
   Supposition { gives, tick: supposed, steps, but } = supposition
-  expect supposed == clash.tick and gives == supposed.opposite()
+  expect supposed.is_tick and gives == supposed.opposite()
   expect steps.last()?.gives == but.opposite()
-  for step in steps { @check_step(step) }
-  clash.check(@size, known, steps.map(step => (step.gives, step.needs)))
+
+  var wanted = Set.of([but, but.opposite()])
+  for step in reverse steps {
+    @check_step(step)
+    expect wanted.swap_remove(step.gives)
+    wanted.add_all(step.needs)
+  }
+
+  expect wanted.swap_remove(supposed)
+  wanted
 }
 
 // Goes on until they run out, which is where they suppose.
@@ -177,7 +186,8 @@ fn User.take_hint(edit self) {
     @sheet.add(step.gives)
   } else if quickest_clash(@puzzle(), @sheet) is some(clash) {
     [:supposed(supposition)] = moves_in(reply, _ => "Hint:") else panic("expected a supposition")
-    @check_supposition(supposition, @sheet, clash)
+    expect @sheet.has_all(@check_supposition(supposition)) and supposition.tick == clash.tick
+    clash.check(@size, @sheet, supposition.steps.map(step => (step.gives, step.needs)))
     @sheet.add(supposition.gives)
   } else if @sheet.count(mark => mark.is_tick) == 3 * @size {
     expect reply == ["The puzzle is solved!"]
@@ -206,18 +216,26 @@ fn User.mark(edit self, mark: Mark) {
 // Each step uses only earlier ones, and is either the mark's own or used by a later one.
 fn User.ask_why(edit self, mark: Mark) {
   reply = @say("why {mark_text(mark)}")
-  if not @fresh_grid().has(mark) {
+  is_in_grid = @fresh_grid().has(mark)
+  if not is_in_grid and not @beyond_the_grid().has(mark) {
     expect reply == ["That isn't in the grid."]
     return
   }
 
   var shown = Set<Mark>(), used = Set.of([mark])
   for move in moves_in(reply, at => "Step {at + 1}:") {
-    :plain(step) = move else panic("the grid never supposes")
-    @check_step(step)
-    expect shown.has_all(step.needs) and not shown.has(step.gives)
-    shown.add(step.gives)
-    used.add_all(step.needs)
+    match move {
+      :plain(step) => {
+        @check_step(step)
+        expect shown.has_all(step.needs) and shown.add(step.gives)
+        used.add_all(step.needs)
+      }
+      :supposed(supposition) => {
+        needs = @check_supposition(supposition)
+        expect not is_in_grid and shown.has_all(needs) and shown.add(supposition.gives)
+        used.add_all(needs)
+      }
+    }
   }
 
   expect shown == used
@@ -299,7 +317,10 @@ fn play(seed: u64, size: Size) {
       15 | 16 => if rng.choice(marks) is some(mark) { user.mark(mark) }
       17 | 18 => if rng.choice(marks) is some(mark) { user.ask_why(mark) }
       19..=21 => if rng.choice(neighbors) is some(clue) { user.add(clue) }
-      22 | 23 => if rng.choice(user.beyond_the_grid()) is some(mark) { user.mark(mark) }
+      22 | 23 => if rng.choice(user.beyond_the_grid()) is some(mark) {
+        user.ask_why(mark)
+        user.mark(mark)
+      }
       24 => user.take_all_hints()
       else => user.look()
     }

@@ -24,8 +24,11 @@ spec fn is_stuck(rules: [Rule], size: Size, marks: SpecSet<Mark>) -> Bool {
 
 // Every mark that's within reach, each with the step that gave it. The clues need an answer.
 pub fn of(puzzle: Puzzle) -> Trail {
-  book = Rulebook.new(puzzle.grid.rules)
-  ticks = all_ticks(puzzle.size)
+  by_supposing(puzzle, Rulebook.new(puzzle.grid.rules), all_ticks(puzzle.size))
+}
+
+// Carries on from the grid, supposing only these ticks.
+fn by_supposing(puzzle: Puzzle, book: Rulebook, ticks: [Mark]) -> Trail {
   var trail = copy puzzle.grid.trail, known = trail.marks()
   loop {
     var has_grown = false
@@ -41,12 +44,37 @@ pub fn of(puzzle: Puzzle) -> Trail {
   }
 }
 
-// Those of the marks that are within reach. Nothing is supposed if the grid has filled their cells.
+// If the grid has filled the mark's cell, there's no need to suppose anything.
+fn is_filled(puzzle: Puzzle, mark: Mark) -> Bool {
+  puzzle.grid.has(mark) or puzzle.grid.has(mark.opposite())
+}
+
+// Those of the marks that are within reach.
 pub fn among(puzzle: Puzzle, marks: Set<Mark>) -> Set<Mark> {
-  if marks.all(mark => puzzle.grid.has(mark) or puzzle.grid.has(mark.opposite())) {
+  if marks.all(mark => is_filled(puzzle, mark)) {
     return marks.filter(mark => puzzle.grid.has(mark))
   }
 
   trail = of(puzzle)
   marks.filter(mark => trail.has(mark))
+}
+
+// The steps from the clues to a mark, or no steps if it isn't within reach.
+pub fn steps_to(puzzle: Puzzle, mark: Mark) -> List<Rule> {
+  if is_filled(puzzle, mark) { return puzzle.grid.trail.steps_behind([mark]) }
+
+  book = Rulebook.new(puzzle.grid.rules)
+  var steps = by_supposing(puzzle, book, all_ticks(puzzle.size)).steps_behind([mark])
+
+  // A supposition may be used only because it came first, so each is left out if it can be.
+  for spare in supposed_in(steps) {
+    fewer = by_supposing(puzzle, book, supposed_in(steps).filter(tick => tick != spare))
+    if fewer.has(mark) { steps = fewer.steps_behind([mark]) }
+  }
+
+  steps
+}
+
+fn supposed_in(steps: [Rule]) -> List<Mark> {
+  steps.filter(step => step.basis is :supposed(_)).map(step => step.gives.opposite())
 }

@@ -1,6 +1,6 @@
 import random
 import ./model { answers_to }
-import ./solver { hard_puzzle, within_reach }
+import ./solver { hard_puzzle, reached_by, within_reach }
 
 test "the marks within reach are the slow solver's, and are true" (seed: u64) {
   set_time_limit(120s)
@@ -10,5 +10,23 @@ test "the marks within reach are the slow solver's, and are true" (seed: u64) {
   expect marks == within_reach(puzzle)
   for answer in answers_to(puzzle.size, puzzle.clues.values()) {
     expect marks.all(mark => answer.shows(mark))
+  }
+}
+
+test "the steps to a mark have no supposition that they could do without" (seed: u64) {
+  set_time_limit(120s)
+  var rng = random.new(seed)
+  puzzle = hard_puzzle(edit rng, each(3, 4))
+  beyond_the_grid = within_reach(puzzle).difference(puzzle.grid.marks()).keys()
+  for _ in 0..4 {
+    mark = rng.choice(beyond_the_grid) else return
+    steps = steps_to(puzzle, mark)
+    expect steps.last()?.gives == mark
+
+    ticks = supposed_in(steps)
+    expect reached_by(puzzle, ticks).has(mark)
+    for spare in ticks {
+      expect not reached_by(puzzle, ticks.filter(tick => tick != spare)).has(mark)
+    }
   }
 }

@@ -251,11 +251,15 @@ fn Session.difficulty(self) -> Text {
 fn Session.is_full(self, marks: Set<Mark>) -> Bool { marks.size == 3 * @puzzle.size * @puzzle.size }
 
 fn Session.justify(self, mark: Mark) -> List<Text> {
-  if not @puzzle.grid.has(mark) { return ["That isn't in the grid."] }
-  var lines = List<Text>()
-  for at, step in @puzzle.grid.trail.steps_behind([mark]) {
-    lines += @explained("Step {at + 1}:", step)
+  steps = if @blamed is none {
+    reach.steps_to(@puzzle, mark)
+  } else {
+    @puzzle.grid.trail.steps_behind([mark])
   }
+
+  if steps.is_empty() { return ["That isn't in the grid."] }
+  var lines = List<Text>()
+  for at, step in steps { lines += @explained("Step {at + 1}:", step) }
 
   lines
 }

@@ -360,3 +360,22 @@ test "nothing is rubbed off during a contradiction, and the withdrawal that ends
   expect session.say("withdraw 3")
     == "Withdrew clue 3: Ann is not with dog\n  Rubbed off the sheet: Ann is not in green"
 }
+
+test "why traces a mark that's within reach, with a supposition as one step" {
+  var session = session_after(["add Ben is next to Cy"])
+  expect session.say("why Ann is not in green")
+    == "Step 1: Ann is not in green\n{ann_is_not_between}"
+  expect session.say("why Ann is in {each("green", "red")}") == "That isn't in the grid."
+
+  _ = session.say("add Ann is not in red")
+  expect session.say("why Ann is in blue").lines().filter(line => line.starts_with("Step"))
+    == ["Step 1: Ann is not in red", "Step 2: Ann is not in green", "Step 3: Ann is in blue"]
+  expect session.sheet.is_empty()
+}
+
+test "why supposes nothing during a contradiction" {
+  var session =
+    session_after(["add Ben is next to Cy", "add Ann is with dog", "add Ann is not with dog"])
+
+  expect session.say("why Ann is not in green") == "That isn't in the grid."
+}

@@ -68,12 +68,15 @@ pub fn quickest_clash(puzzle: Puzzle, known: Set<Mark>) -> Clash? {
 }
 
 // The clues need an answer.
-pub fn within_reach(puzzle: Puzzle) -> Set<Mark> {
+pub fn within_reach(puzzle: Puzzle) -> Set<Mark> { reached_by(puzzle, cells(puzzle.size)) }
+
+// Supposes only these ticks.
+pub fn reached_by(puzzle: Puzzle, ticks: [Mark]) -> Set<Mark> {
   var marks = Set<Mark>()
   loop {
     var found = round_after(puzzle.grid.rules, marks)
     if found.is_empty() {
-      refuted = cells(puzzle.size).filter(tick => clash_after(puzzle, marks, tick) is not none)
+      refuted = ticks.filter(tick => clash_after(puzzle, marks, tick) is not none)
       found = Set.of(refuted.map(tick => tick.opposite()))
     }
 
