@@ -63,11 +63,45 @@ pub fn Mark.cell_order(self) -> (Int, Int, Int, Int) {
 pub fn Mark.list_order(self) -> (Bool, (Int, Int, Int, Int)) { (not @is_tick, @cell_order()) }
 
 pub spec fn Mark.is_a_tick_in(self, size: Size) -> Bool {
-  is_cell(size, @first, @second) and self == tick(@first, @second)
+  @is_tick and Int(@first.kind) < Int(@second.kind) and is_cell(size, @first, @second)
 }
 
 // A tick for each cell, in order.
 pub fn all_ticks(size: Size) -> List<Mark> {
+  claim every mark: Mark { result.has(mark) == mark.is_a_tick_in(size) }
+
   everything = Kind.all.flat_map(kind => things(kind, size))
-  everything.flat_map(a => everything.filter(b => Int(a.kind) < Int(b.kind)).map(b => tick(a, b)))
+  prove every thing: Thing { everything.has(thing) == (thing.index < size) }
+  pairs =
+    everything.flat_map(first => everything.map(second => Mark { first, second, is_tick: true }))
+  prove every mark: Mark {
+    pairs.has(mark) == (mark.is_tick and everything.has(mark.first) and everything.has(mark.second))
+  }
+
+  pairs.filter(mark => Int(mark.first.kind) < Int(mark.second.kind))
+}
+
+// The marks of every puzzle, however large.
+pub spec fn every_mark() -> [Mark] {
+  opaque
+
+  claim every mark: Mark { result.has(mark) }
+
+  indexes = range_list(0, (1 << 56) + 1)
+  everything =
+    Kind.all.flat_map(kind => indexes.map(index => Thing { kind, index: Size.of(index) else 0 }))
+  prove every thing: Thing { everything.has(thing) } by {
+    prove indexes[thing.index] == thing.index
+  }
+
+  ticks =
+    everything.flat_map(first => everything.map(second => Mark { first, second, is_tick: true }))
+  prove every mark: Mark {
+    if mark.is_tick { ticks.has(mark) }
+  } by {
+    prove everything.has(mark.first) and everything.has(mark.second)
+  }
+
+  prove every mark: Mark { ticks.has(mark) or ticks.has(mark.opposite()) }
+  ticks + ticks.map(tick => tick.opposite())
 }

@@ -79,6 +79,11 @@ pub proof fn same_clues_give_the_same_grid(a: Puzzle, b: Puzzle) {
   store.history_is_ignored(b.grid, a.grid)
 }
 
+// Every rule that the grid follows is a plain one.
+pub proof fn the_grid_never_supposes(puzzle: Puzzle) {
+  claim every rule in puzzle.grid.rules { rule.basis is not :supposed(_) }
+}
+
 pub spec fn Puzzle.is_part_of(self, whole: Puzzle) -> Bool {
   @size == whole.size and every number, clue in @clues { whole.clues.get(number) == clue }
 }

@@ -1,9 +1,10 @@
 // Finds the marks that are within reach: those that plain steps and suppositions give from the
 // clues. They're worked out afresh for each command that needs them, and never enter the grid.
-import ./marks { Mark, all_ticks }
-import ./puzzle { Puzzle }
+import ./marks { Mark, all_ticks, every_mark }
+import ./meaning { Answer }
+import ./puzzle { Puzzle, the_grid_never_supposes }
 import ./rules { Rule }
-import ./supposing { Rulebook, can_stand, is_settled }
+import ./supposing { Rulebook, can_stand, has_no_clash, is_allowed, is_settled, unbounded }
 import ./trail { Trail }
 
 // What "within reach" means. Solvers start from nothing, and go on in any order until they're
@@ -16,7 +17,7 @@ pub spec fn is_within_reach(puzzle: Puzzle, mark: Mark) -> Bool {
 }
 
 // No plain step adds to these marks, and no supposition adds a cross.
-spec fn is_stuck(rules: [Rule], size: Size, marks: SpecSet<Mark>) -> Bool {
+pub spec fn is_stuck(rules: [Rule], size: Size, marks: SpecSet<Mark>) -> Bool {
   is_settled(rules, marks) and every tick: Mark {
     if tick.is_a_tick_in(size) { marks.has(tick.opposite()) or can_stand(rules, marks, tick) }
   }
@@ -24,15 +25,45 @@ spec fn is_stuck(rules: [Rule], size: Size, marks: SpecSet<Mark>) -> Bool {
 
 // Every mark that's within reach, each with the step that gave it. The clues need an answer.
 pub fn of(puzzle: Puzzle) -> Trail {
+  claim if puzzle.has_answer() {
+    every mark: Mark { result.has(mark) == is_within_reach(puzzle, mark) }
+  }
+
   by_supposing(puzzle, Rulebook.new(puzzle.grid.rules), all_ticks(puzzle.size))
 }
 
 // Carries on from the grid, supposing only these ticks.
 fn by_supposing(puzzle: Puzzle, book: Rulebook, ticks: [Mark]) -> Trail {
+  proved require book.rules == puzzle.grid.rules
+  proved require every tick in ticks { tick.is_a_tick_in(puzzle.size) }
+
+  claim every step in result.steps { is_allowed(puzzle.grid.rules, puzzle.size, step) }
+  claim every mark: Mark {
+    if result.has(mark) { is_within_reach(puzzle, mark) }
+  }
+
+  claim if puzzle.has_answer()
+      and every tick: Mark { ticks.has(tick) or not tick.is_a_tick_in(puzzle.size) } {
+    every mark: Mark {
+      if is_within_reach(puzzle, mark) { result.has(mark) }
+    }
+  }
+
   var trail = copy puzzle.grid.trail, known = trail.marks()
   loop {
     var has_grown = false
-    for tick in ticks {
+    for at, tick in ticks {
+      invariant every mark: Mark { known.has(mark) == trail.has(mark) }
+      invariant every step in trail.steps { is_allowed(puzzle.grid.rules, puzzle.size, step) }
+      invariant trail.obeys_all(puzzle.grid.rules)
+      invariant if not has_grown
+          and is_settled(book.rules, unbounded(known))
+          and has_no_clash(unbounded(known)) {
+        every done in ticks[..at] {
+          known.has(done.opposite()) or can_stand(book.rules, unbounded(known), done)
+        }
+      }
+
       found = book.suppose(known, tick) else continue
       _ = trail.apply(found.step)
       trail.settle(book.rules)
@@ -40,7 +71,18 @@ fn by_supposing(puzzle: Puzzle, book: Rulebook, ticks: [Mark]) -> Trail {
       has_grown = true
     }
 
-    if not has_grown { return trail }
+    if not has_grown {
+      proof first_steps_are_within_reach(puzzle, trail, trail.steps.size)
+      prove every mark in known { is_within_reach(puzzle, mark) }
+      proof no_clash_is_within_reach(puzzle, unbounded(known))
+      prove is_settled(puzzle.grid.rules, unbounded(known))
+      prove if puzzle.has_answer()
+          and every tick: Mark { ticks.has(tick) or not tick.is_a_tick_in(puzzle.size) } {
+        is_stuck(puzzle.grid.rules, puzzle.size, unbounded(known))
+      }
+
+      return trail
+    }
   }
 }
 
@@ -51,6 +93,13 @@ fn is_filled(puzzle: Puzzle, mark: Mark) -> Bool {
 
 // Those of the marks that are within reach.
 pub fn among(puzzle: Puzzle, marks: Set<Mark>) -> Set<Mark> {
+  claim if puzzle.has_answer() {
+    every mark: Mark {
+      result.has(mark) == (marks.has(mark) and is_within_reach(puzzle, mark))
+    }
+  }
+
+  proof grid_agrees_with_reach(puzzle)
   if marks.all(mark => is_filled(puzzle, mark)) {
     return marks.filter(mark => puzzle.grid.has(mark))
   }
@@ -61,6 +110,18 @@ pub fn among(puzzle: Puzzle, marks: Set<Mark>) -> Set<Mark> {
 
 // The steps from the clues to a mark, or no steps if it isn't within reach.
 pub fn steps_to(puzzle: Puzzle, mark: Mark) -> List<Rule> {
+  claim if puzzle.has_answer() and is_within_reach(puzzle, mark) {
+    any step in result { step.gives == mark }
+  }
+
+  claim every step in result { is_allowed(puzzle.grid.rules, puzzle.size, step) }
+  claim every at, step in result {
+    every need in step.needs {
+      any earlier in result[..at] { earlier.gives == need }
+    }
+  }
+
+  proof grid_agrees_with_reach(puzzle)
   if is_filled(puzzle, mark) { return puzzle.grid.trail.steps_behind([mark]) }
 
   book = Rulebook.new(puzzle.grid.rules)
@@ -68,6 +129,9 @@ pub fn steps_to(puzzle: Puzzle, mark: Mark) -> List<Rule> {
 
   // A supposition may be used only because it came first, so each is left out if it can be.
   for spare in supposed_in(steps) {
+    invariant every step in steps { is_allowed(puzzle.grid.rules, puzzle.size, step) }
+
+    proof the_grid_never_supposes(puzzle)
     fewer = by_supposing(puzzle, book, supposed_in(steps).filter(tick => tick != spare))
     if fewer.has(mark) { steps = fewer.steps_behind([mark]) }
   }
@@ -76,5 +140,110 @@ pub fn steps_to(puzzle: Puzzle, mark: Mark) -> List<Rule> {
 }
 
 fn supposed_in(steps: [Rule]) -> List<Mark> {
+  claim every tick in result {
+    any step in steps { step.basis is :supposed(_) and step.gives.opposite() == tick }
+  }
+
   steps.filter(step => step.basis is :supposed(_)).map(step => step.gives.opposite())
+}
+
+// A step from marks that are within reach gives another.
+pub proof fn step_stays_within_reach(puzzle: Puzzle, step: Rule) {
+  require is_allowed(puzzle.grid.rules, puzzle.size, step)
+  require every need in step.needs { is_within_reach(puzzle, need) }
+
+  claim is_within_reach(puzzle, step.gives)
+
+  prove every marks: SpecSet<Mark> {
+    if is_stuck(puzzle.grid.rules, puzzle.size, marks) { marks.has(step.gives) }
+  } by {
+    prove every need in step.needs { marks.has(need) }
+    if not puzzle.grid.rules.has(step) {
+      supposing.supposed_tick_cannot_stand(puzzle.grid.rules, step, marks)
+      prove step.gives.opposite().opposite() == step.gives
+    }
+  }
+}
+
+proof fn first_steps_are_within_reach(puzzle: Puzzle, trail: Trail, count: Int) {
+  require 0 <= count <= trail.steps.size
+  require every step in trail.steps { is_allowed(puzzle.grid.rules, puzzle.size, step) }
+
+  claim every at in 0..count { is_within_reach(puzzle, trail.steps[at].gives) }
+
+  if count > 0 {
+    first_steps_are_within_reach(puzzle, trail, count - 1)
+    step_stays_within_reach(puzzle, trail.steps[count - 1])
+  }
+}
+
+proof fn grid_agrees_with_reach(puzzle: Puzzle) {
+  claim every mark: Mark {
+    if puzzle.grid.has(mark) { is_within_reach(puzzle, mark) }
+  }
+
+  claim every mark: Mark {
+    if puzzle.has_answer() and puzzle.grid.has(mark.opposite()) {
+      not is_within_reach(puzzle, mark)
+    }
+  }
+
+  first_steps_are_within_reach(puzzle, puzzle.grid.trail, puzzle.grid.trail.steps.size)
+  prove every answer: Answer {
+    if answer.solves(puzzle.size, puzzle.clues) {
+      every mark: Mark {
+        not is_within_reach(puzzle, mark) or not is_within_reach(puzzle, mark.opposite())
+      }
+    }
+  } by {
+    marks_within_reach_are_true(puzzle, answer)
+  }
+}
+
+pub proof fn no_clash_is_within_reach(puzzle: Puzzle, marks: SpecSet<Mark>) {
+  require every mark: Mark {
+    if marks.has(mark) { is_within_reach(puzzle, mark) }
+  }
+
+  claim if puzzle.has_answer() { has_no_clash(marks) }
+
+  prove every answer: Answer {
+    if answer.solves(puzzle.size, puzzle.clues) { has_no_clash(marks) }
+  } by {
+    marks_within_reach_are_true(puzzle, answer)
+  }
+}
+
+// Supposing never gives a wrong mark.
+pub proof fn marks_within_reach_are_true(puzzle: Puzzle, answer: Answer) {
+  require answer.solves(puzzle.size, puzzle.clues)
+
+  claim every mark: Mark {
+    if is_within_reach(puzzle, mark) { answer.shows(mark) }
+  }
+
+  // Someone who has every true mark is stuck.
+  truth = SpecSet.of(every_mark().filter(mark => answer.shows(mark)))
+  prove every mark: Mark { truth.has(mark) == answer.shows(mark) }
+  prove every rule in puzzle.grid.rules { rule.holds_in(answer) }
+  prove is_settled(puzzle.grid.rules, truth) and has_no_clash(truth) and truth.has_all(truth)
+  prove is_stuck(puzzle.grid.rules, puzzle.size, truth)
+}
+
+// Another clue never puts a mark out of reach.
+pub proof fn more_clues_reach_further(part: Puzzle, whole: Puzzle) {
+  require part.is_part_of(whole)
+
+  claim every mark: Mark {
+    if is_within_reach(part, mark) { is_within_reach(whole, mark) }
+  }
+
+  prove every rule in part.grid.rules { whole.grid.rules.has(rule) }
+  prove every marks: SpecSet<Mark> {
+    if is_settled(whole.grid.rules, marks) { is_settled(part.grid.rules, marks) }
+  }
+
+  prove every marks: SpecSet<Mark> {
+    if is_stuck(whole.grid.rules, whole.size, marks) { is_stuck(part.grid.rules, part.size, marks) }
+  }
 }

@@ -61,7 +61,7 @@ pub fn of_grid(size: Size) -> List<Rule> {
     }
   }
 
-  claim every rule in result { rule.basis is not :clue(_) }
+  claim every rule in result { rule.basis is not :clue(_) | :supposed(_) }
   claim size <= 1 << 48
 
   claim every trail: Trail {

@@ -4,12 +4,13 @@ import ./comparison
 import ./conflict { cannot_all_be_true, none_is_spare }
 import ./hints
 import ./marks { Clue, Mark, cross, tick }
+import ./meaning { Answer }
 import ./old_helper { Helper, OldHelper }
 import ./puzzle { Puzzle }
 import ./reach { is_within_reach }
 import ./rules { Rule }
 import ./search
-import ./supposing { is_allowed }
+import ./supposing { is_allowed, unbounded }
 import ./wording { Names }
 
 // A line that can't be carried out.
@@ -49,6 +50,15 @@ spec fn is_up_to_date(session: Session) -> Bool {
   session.is_quiet or session.blamed is not none or every mark: Mark {
     session.tracker.listed.has(mark) == session.puzzle.grid.has(mark)
   }
+}
+
+// No mark on the sheet is wrong, so nothing that was only supposed can have stayed there.
+pub proof fn sheet_is_true(session: Session, answer: Answer) {
+  require answer.solves(session.puzzle.size, session.puzzle.clues)
+
+  claim every mark in session.sheet { answer.shows(mark) }
+
+  reach.marks_within_reach_are_true(session.puzzle, answer)
 }
 
 pub fn Session.new(take names: Names, is_quiet: Bool = false) -> Session {
@@ -155,6 +165,7 @@ fn Session.add(edit self, clue: Clue) -> List<Text> {
 
   @last_number += 1
   @puzzle.add(@last_number, clue)
+  proof reach.more_clues_reach_further(old @puzzle, @puzzle)
   @helper.add(@last_number, clue)
   @blamed = conflict.find(@puzzle)
   var lines: List<Text> = ["Added {@numbered(@last_number)}"]
@@ -275,18 +286,21 @@ fn Session.give_hint(edit self) -> List<Text> {
   }
 
   claim every mark in old @sheet { @sheet.has(mark) }
+  claim if @blamed is not none { @sheet == old @sheet }
 
-  // Only a contradiction keeps it from adding a mark, while the grid has more.
+  // Only a contradiction keeps it from adding a mark, while more are within reach.
   claim if @blamed is none and @sheet == old @sheet {
-    every step in @puzzle.grid.trail.steps { @sheet.has(step.gives) }
+    every mark: Mark { @sheet.has(mark) == is_within_reach(@puzzle, mark) }
   }
 
   if @contradiction() is some(lines) { return lines }
+  proof reach.no_clash_is_within_reach(@puzzle, unbounded(@sheet))
   step = hints.next(@puzzle, @sheet) else {
     if @is_full(@sheet) { return ["The puzzle is solved!"] }
     return ["No hint: supposing gives nothing more."]
   }
 
+  proof reach.step_stays_within_reach(@puzzle, step)
   @sheet.add(step.gives)
   @explained("Hint:", step)
 }
@@ -316,7 +330,11 @@ fn Session.supposition(self, label: Str, cross: Mark, steps: [Rule]) -> List<Tex
 }
 
 fn Session.write(edit self, mark: Mark) -> List<Text> {
-  claim every kept in old @sheet { @sheet.has(kept) }
+  claim every other: Mark {
+    @sheet.has(other)
+      == ((old @sheet).has(other)
+        or (other == mark and @blamed is none and is_within_reach(@puzzle, mark)))
+  }
 
   if @contradiction() is some(lines) { return lines }
   reached = reach.among(@puzzle, Set.of([mark, mark.opposite()]))
