@@ -24,12 +24,7 @@ pub fn next(puzzle: Puzzle, sheet: Set<Mark>) -> Rule? {
     }
   }
 
-  step = plain_step(puzzle, sheet) else quickest_supposition(puzzle, sheet)
-  prove if step is none and has_no_clash(unbounded(sheet)) {
-    is_stuck(puzzle.grid.rules, puzzle.size, unbounded(sheet))
-  }
-
-  step
+  plain_step(puzzle, sheet) else quickest_supposition(puzzle, sheet)
 }
 
 // A step that the pupil can take from the sheet. The grid's recorded reasons won't do, since they

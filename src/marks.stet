@@ -71,7 +71,6 @@ pub fn all_ticks(size: Size) -> List<Mark> {
   claim every mark: Mark { result.has(mark) == mark.is_a_tick_in(size) }
 
   everything = Kind.all.flat_map(kind => things(kind, size))
-  prove every thing: Thing { everything.has(thing) == (thing.index < size) }
   pairs =
     everything.flat_map(first => everything.map(second => Mark { first, second, is_tick: true }))
   prove every mark: Mark {

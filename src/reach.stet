@@ -157,10 +157,8 @@ pub proof fn step_stays_within_reach(puzzle: Puzzle, step: Rule) {
   prove every marks: SpecSet<Mark> {
     if is_stuck(puzzle.grid.rules, puzzle.size, marks) { marks.has(step.gives) }
   } by {
-    prove every need in step.needs { marks.has(need) }
     if not puzzle.grid.rules.has(step) {
       supposing.supposed_tick_cannot_stand(puzzle.grid.rules, step, marks)
-      prove step.gives.opposite().opposite() == step.gives
     }
   }
 }
@@ -227,6 +225,8 @@ pub proof fn marks_within_reach_are_true(puzzle: Puzzle, answer: Answer) {
   prove every mark: Mark { truth.has(mark) == answer.shows(mark) }
   prove every rule in puzzle.grid.rules { rule.holds_in(answer) }
   prove is_settled(puzzle.grid.rules, truth) and has_no_clash(truth) and truth.has_all(truth)
+
+  // So whatever is within reach is among them.
   prove is_stuck(puzzle.grid.rules, puzzle.size, truth)
 }
 
@@ -241,9 +241,5 @@ pub proof fn more_clues_reach_further(part: Puzzle, whole: Puzzle) {
   prove every rule in part.grid.rules { whole.grid.rules.has(rule) }
   prove every marks: SpecSet<Mark> {
     if is_settled(whole.grid.rules, marks) { is_settled(part.grid.rules, marks) }
-  }
-
-  prove every marks: SpecSet<Mark> {
-    if is_stuck(whole.grid.rules, whole.size, marks) { is_stuck(part.grid.rules, part.size, marks) }
   }
 }

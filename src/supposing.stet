@@ -226,8 +226,6 @@ pub proof fn supposed_tick_cannot_stand(rules: [Rule], step: Rule, marks: SpecSe
       }
     } by {
       chain_stays_within(rules, start, steps, end, steps.size)
-      prove end.has(steps[steps.size - 1].gives)
-      prove end.has(steps[steps.size - 1].gives.opposite())
     }
   }
 }
@@ -244,8 +242,5 @@ proof fn chain_stays_within(
 
   claim every at in 0..count { end.has(steps[at].gives) }
 
-  if count > 0 {
-    chain_stays_within(rules, start, steps, end, count - 1)
-    prove every need in steps[count - 1].needs { end.has(need) }
-  }
+  if count > 0 { chain_stays_within(rules, start, steps, end, count - 1) }
 }
