@@ -9,8 +9,9 @@ pub type Basis =
   | taken      // A tick crosses out the rest of its row and column.
   | last_left  // A row or a column that's crossed out but for one cell gets a tick there.
   | linked     // Two things that are with each other share their ticks and crosses.
-  // A tick in this cell leads to a clash by these plain steps. The grid has no such rule.
-  | supposed(List<Rule>)
+  // A tick in this cell leads to a clash by these plain steps. The grid has no such rule. The steps
+  // are behind a pointer, since `add` slows down if every rule is larger.
+  | supposed(Frozen<List<Rule>>)
 
 pub data Rule { basis: Basis, needs: List<Mark>, gives: Mark }
 

@@ -209,7 +209,7 @@ fn crossing_out(tick: Mark, taken: [Rule]) -> Rule {
   }
 
   prove tick.opposite().opposite() == tick
-  Rule { basis: :supposed(steps), needs, gives: tick.opposite() }
+  Rule { basis: :supposed(Frozen.of(steps)), needs, gives: tick.opposite() }
 }
 
 // A supposition is right about its tick, beside any marks that include those that it needs.

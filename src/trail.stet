@@ -16,7 +16,8 @@ pub type Trail { pub readonly steps: List<Rule>, pub readonly places: Map<Mark, 
 
 pub fn Trail.new() -> Trail { Trail { steps: [], places: Map() } }
 
-pub fn Trail.has(self, mark: Mark) -> Bool { @places.has(mark) }
+// `add` spends most of its time here.
+pub inline fn Trail.has(self, mark: Mark) -> Bool { @places.has(mark) }
 
 pub fn Trail.marks(self) -> Set<Mark> {
   claim every mark: Mark { result.has(mark) == @has(mark) }
