@@ -1,4 +1,5 @@
 import random
+import ./marks { cross, things }
 import ./model { answers_to }
 import ./solver { hard_puzzle, reached_by, within_reach }
 
@@ -29,4 +30,17 @@ test "the steps to a mark have no supposition that they could do without" (seed:
       expect not reached_by(puzzle, ticks.filter(tick => tick != spare)).has(mark)
     }
   }
+}
+
+// Few random puzzles are like this one.
+test "a tick that could stand is supposed again once a later cell is crossed out" {
+  (people, pets, houses) = (things(:person, 4), things(:pet, 4), things(:house, 4))
+  var puzzle = Puzzle.new(4)
+  puzzle.add(1, :next_to(pets[0], pets[2]))
+  puzzle.add(2, :next_to(people[3], houses[2]))
+  puzzle.add(3, :next_to(pets[3], houses[2]))
+
+  mark = cross(people[3], pets[1])
+  expect Rulebook.new(puzzle.grid.rules).suppose(puzzle.grid.marks(), mark.opposite()) is none
+  expect of(puzzle).has(mark) and of(puzzle).marks() == within_reach(puzzle)
 }
