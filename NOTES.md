@@ -44,8 +44,10 @@ There are none.
   within reach, and else that the hints don't reach it.
 - A withdrawal rubs off exactly the sheet's marks that are no longer within reach, so the sheet may
   keep one that the grid loses.
-- `why` also traces a mark that's within reach but not in the grid, with no step that it doesn't need.
-  A supposition is one numbered step, and relies only on clues and earlier steps.
+- `why` also traces a mark that's within reach but not in the grid, with no step that it doesn't need:
+  each one is used by a later one, and the mark couldn't be reached with any of those suppositions left
+  out. It may not be the shortest way. A supposition is one numbered step, and relies only on clues and
+  earlier steps.
 - If the clues have exactly one answer, `check` also says whether hints solve it without supposing, by
   supposing or not at all, whatever is on the sheet.
 - With 6 houses, an ordinary puzzle gets each reply within a second.

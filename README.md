@@ -47,16 +47,37 @@ A pupil can load a puzzle without seeing its answer, and then type `hint`, `mark
 
     tmp/main --quiet puzzles/street.txt -
 
+When no plain step is left, a hint supposes a tick, follows it to a clash (a cell with both a tick and
+a cross), and crosses that tick out. A mark is *within reach* if plain steps and suppositions give it
+from the clues. The grid never supposes, so the sheet can have more marks than the grid.
+
+    Hint: Ben is not in blue
+      suppose: Ben is in blue
+      then: Ben is not in red
+        reason: a tick crosses out the rest of its row and column
+        using: Ben is in blue
+      then: Ben is not in green
+        reason: a tick crosses out the rest of its row and column
+        using: Ben is in blue
+      then: Cy is in red
+        reason: it's the only choice left
+        using: Ann is not in red
+        using: Ben is not in red
+      then: Cy is not in red
+        reason: clue 1: Ben is next to Cy
+        using: Ben is not in green
+      but: Cy is in red
+
 | Line | What it does |
 |-|-|
 | `people`, `pets`, `houses` and their names | These come first, and have the same length. Houses go from left to right. |
 | `add CLUE` | `A is with B`, `A is not with B`, `A is with B or C`, `A is next to B` or `A is left of B`. You can write `in` for `with`. |
-| `withdraw NUMBER` | Takes a clue back. |
+| `withdraw NUMBER` | Takes a clue back, and rubs off the sheet what's no longer within reach. |
 | `clues`, `grid` | Lists the clues, or draws the grid: `O` is a tick, `x` a cross, and `!` both. |
-| `check` | Says whether the clues have exactly one answer. |
-| `why A is [not] with B` | Traces a mark back to the clues. |
+| `check` | Says whether the clues have exactly one answer, and if so, whether hints solve it. |
+| `why A is [not] with B` | Traces a mark that's within reach back to the clues. |
 | `hint` | Puts one more mark on the pupil's sheet, and says why. |
-| `mark A is [not] with B` | Puts the pupil's own mark on the sheet, if the grid has it. |
+| `mark A is [not] with B` | Puts the pupil's own mark on the sheet, if it's within reach. |
 | `sheet` | Draws the pupil's sheet. |
 
 It exits with 1 if a line was refused, 2 if input couldn't be read or an option is wrong, 3 if output
@@ -64,9 +85,10 @@ was lost, and 4 if the two grids ever differed. A 2 or a 3 ends the run at once.
 before 1.
 
 There's no limit on size, but it's made for puzzles that people solve. Entering four clues a house and
-taking every hint took 0.2 s with 8 houses, 19 s with 20, and 145 s and 115 MB with 30. Each addition
-searches for an answer, and awkward clues can make that much slower. Pairs of neighbors who can't all
-fit in the street took 0.1 s with 8 houses, 2 s with 12, and 24 s with 14.
+taking every plain hint took 0.2 s with 8 houses, 19 s with 20, and 145 s and 115 MB with 30. A reply
+that has to suppose took under 0.1 s with 6 houses, about 0.3 s with 20, and 1 to 3 s with 30. Each
+addition searches for an answer, and awkward clues can make that much slower. Pairs of neighbors who
+can't all fit in the street took 0.1 s with 8 houses, 2 s with 12, and 24 s with 14.
 
 ## What's proved
 These hold for every size of puzzle, and every history of additions and withdrawals.
@@ -75,18 +97,21 @@ These hold for every size of puzzle, and every history of additions and withdraw
 - The same clues always give the same marks. So after a withdrawal, the grid is exactly the one that
   the remaining clues give alone.
 - If one of the rules gives a mark from the remaining clues and marks, the grid has it. Every recorded
-  reason is such a rule, and no reasoning is circular.
-- Every mark is true of every answer that fits the clues. So a cell only gets both a tick and a cross
-  if there's no answer.
-- A hint gives a new mark by one rule, from marks that are on the sheet and at most one clue, which
-  hasn't been withdrawn. There's a hint whenever the sheet lacks one of the grid's marks, unless the
-  clues have no answer.
-- The sheet only has marks that the grid has, and no command rubs out one that the grid still has.
+  reason is such a rule and never a supposition, and no reasoning is circular.
+- Every mark in the grid, on the sheet or within reach is true of every answer that fits the clues. So
+  a cell of the grid only gets both a tick and a cross if there's no answer.
+- A hint gives a new mark by one rule from marks that are on the sheet, or if there's no such step, by
+  one supposition. Each step of a supposition is a rule of the grid or of a current clue, and uses
+  only the sheet, the supposed tick and the steps before it. The last one makes a clash.
+- There's a hint whenever the sheet lacks a mark that's within reach, and `mark` puts its mark on the
+  sheet exactly if it's within reach. During a contradiction, neither changes the sheet.
+- While the clues have an answer, the sheet only has marks that are within reach. No command rubs off
+  one that still is, and none that leaves a contradiction rubs off anything.
 - After every command, clues are blamed exactly when the current ones have no answer, even if no
   single step shows it. The blamed clues haven't been withdrawn, and can't all be true. Leave any one
   out, and the rest of them have an answer.
-- The steps that are found for a `why` reach the mark. Each is a recorded reason, and uses only marks
-  from the steps before it.
+- The steps that are found for a `why` reach the mark, if it's in the grid, or is within reach of clues
+  that have an answer. Each is a rule or a supposition, and uses only marks from the steps before it.
 - The marks that are picked for `+` and `-` are exactly those that came and went since the last lists.
   Without `--quiet`, those only fall behind the grid during a contradiction.
 - The old helper is sent each addition and withdrawal that the new grid gets, and no others. Its
@@ -100,15 +125,20 @@ that takes too long.
 ## What's checked as it runs
 - The new grid's crosses are compared with the old helper's after every change, and by `grid`.
 - The program panics if the C checker passes a clue that makes no sense, if the reasons that were
-  recorded for a clash (a cell with both a tick and a cross) don't lead to one again, if a crowd that
-  the search couldn't pair off turns out to have enough choices, or if the sheet refuses a hint.
+  recorded for a clash don't lead to one again, or if a crowd that the search couldn't pair off turns
+  out to have enough choices.
 
 ## What's only tested
 - Everything that's printed. Random histories with 1 to 4 houses are read back as a user would read
-  them, and held to a fresh grid and to brute force. That covers the lists of changes, the blame, the
-  rubbed-off marks, the drawings, `--quiet`, and the reason and marks in each hint and `why`.
-- Which marks get `=`, and that a `why` has no step that it doesn't need.
+  them, and held to a fresh grid, a slow solver and brute force. That covers the lists of changes, the
+  blame, the rubbed-off marks, the drawings, `--quiet`, the replies to `mark`, and the reason and marks
+  in each hint and `why`.
+- Which tick a hint supposes, which clash it shows, the order of its steps, and that it adds only one
+  mark to the sheet.
+- Which marks get `=`, and that a supposition or a `why` has no step that it doesn't need.
 - Whether `check` says one answer or more. The count is compared with brute force for up to 5 houses.
+  Its line about hints is compared with the slow solver for up to 4.
+- That replies come within a second with 6 houses, on one puzzle.
 - That the search spots every crowd with too few choices, such as three people with two pets between
   them. Only its speed depends on that.
 - That the rules give every mark that the old helper's do.
