@@ -17,6 +17,7 @@ type User {
   last_number: Int = 0,
   grid: Set<Mark>,                          // As the lists of changes have told it.
   relied_on: Map<Mark, List<Int>> = Map(),  // The clues that `why` named for each of those marks.
+  fresh: Puzzle,                            // Built from the current clues alone.
   reached: Set<Mark>? = none,
   blame: List<Text>? = none,  // The report of the contradiction, while there is one.
   sheet: Set<Mark> = Set(),   // The hints and accepted marks, less those that were rubbed off.
@@ -35,6 +36,7 @@ fn User.new(size: Size) -> User {
     script: Script.new(),
     quiet_script: Script.new(is_quiet: true),
     grid: Puzzle.new(size).grid.marks(),
+    fresh: Puzzle.new(size),
   }
 
   for line in name_lines(size) { expect user.say(line) == [] }
@@ -55,13 +57,11 @@ fn User.answer_count(self, clues: [Clue]) -> Int {
   @answers.count(answer => clues.all(clue => answer.fits(clue)))
 }
 
-fn User.puzzle(self) -> Puzzle { puzzle_of(@size, @clues.values()) }
-
-fn User.fresh_grid(self) -> Set<Mark> { @puzzle().grid.marks() }
+fn User.fresh_grid(self) -> Set<Mark> { @fresh.grid.marks() }
 
 // The slow solver's answer is kept until the clues change.
 fn User.reach(edit self) -> Set<Mark> {
-  marks = @reached else within_reach(@puzzle())
+  marks = @reached else within_reach(@fresh)
   @reached = marks
   marks
 }
@@ -93,6 +93,7 @@ fn User.withdraw(edit self, number: Int) {
 }
 
 fn User.read_change(edit self, lines: [Text]) {
+  @fresh = puzzle_of(@size, @clues.values())
   @reached = none
   if @answer_count(@clues.values()) == 0 { @read_blame(lines) } else { @read_lists(lines) }
 }
@@ -179,12 +180,13 @@ fn User.take_hint(edit self) {
   reply = @say("hint")
   if @blame is some(report) {
     expect reply == report
-  } else if not round_after(@puzzle().grid.rules, @sheet).is_empty() {
+  } else if not round_after(@fresh.grid.rules, @sheet).is_empty() {
     [:plain(step)] = moves_in(reply, _ => "Hint:") else panic("expected one plain step")
     @check_step(step)
     expect @sheet.has_all(step.needs) and not @sheet.has(step.gives)
     @sheet.add(step.gives)
-  } else if quickest_clash(@puzzle(), @sheet) is some(clash) {
+  } else if @reach() != @sheet {
+    clash = quickest_clash(@fresh, @sheet) else panic("the sheet has a mark that's out of reach")
     [:supposed(supposition)] = moves_in(reply, _ => "Hint:") else panic("expected a supposition")
     expect @sheet.has_all(@check_supposition(supposition)) and supposition.tick == clash.tick
     clash.check(@size, @sheet, supposition.steps.map(step => (step.gives, step.needs)))
@@ -192,7 +194,7 @@ fn User.take_hint(edit self) {
   } else if @sheet.count(mark => mark.is_tick) == 3 * @size {
     expect reply == ["The puzzle is solved!"]
   } else {
-    expect reply == ["No hint: supposing gives nothing more."] and @reach() == @sheet
+    expect reply == ["No hint: supposing gives nothing more."]
   }
 }
 

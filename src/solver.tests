@@ -46,12 +46,13 @@ pub data Clash { tick: Mark, rounds: List<Set<Mark>>, cell: Mark }
 pub fn clash_after(puzzle: Puzzle, known: Set<Mark>, tick: Mark) -> Clash? {
   if known.has(tick) or known.has(tick.opposite()) { return none }
   var marks = known.union(Set.of([tick])), rounds = List<Set<Mark>>()
+  in_order = cells(puzzle.size)
   loop {
     round = round_after(puzzle.grid.rules, marks)
     if round.is_empty() { return none }
     marks.add_all(round)
     rounds.push(round)
-    cell = cells(puzzle.size).first_where(it => marks.has(it) and marks.has(it.opposite()))
+    cell = in_order.first_where(it => marks.has(it) and marks.has(it.opposite()))
     if cell is some(found) { return Clash { tick, rounds, cell: found } }
   }
 }
