@@ -1,7 +1,10 @@
 # Notes
 
 ## Open questions about the spec
-There are none.
+- Should `restore` put back a mark that's no longer within reach? The ticket says that it puts back the
+  marks that the withdrawal rubbed off, but one of them may also have needed a clue that has gone since.
+  That would break rule 5, so such a mark stays off, isn't listed, and is forgotten. To get all the
+  marks back, restore clues in the reverse of the order that they were withdrawn.
 
 ## Rules that must always hold
 1. After I take a clue back, the grid is exactly what the remaining clues would have made alone.
@@ -13,8 +16,11 @@ There are none.
    answer. A withdrawal never costs me a mark that's still within reach.
 6. The clues that are blamed for a contradiction really can't all be true, and none is spare.
 7. The old helper gets every addition and withdrawal that the new grid gets, and I'm told if the two
-   grids differ.
+   grids differ. A restored clue counts as an addition.
 8. Nothing that was only supposed stays on my sheet or reaches the grid.
+9. Withdrawing a clue and restoring it straight away leaves my clues, grid and sheet exactly as they
+   were.
+10. A refused `restore` changes nothing.
 
 ## Other rules that a user would notice
 - Each person has one pet and one house. "Left of" means anywhere to the left, and the "or" in a clue
@@ -25,8 +31,9 @@ There are none.
   and the rest still run.
 - The checker judges only a clue's form and names. It refuses "Ann is with Ben", but not a clue that
   contradicts the others.
-- Clues are numbered from 1 as they're accepted, and a number is never used again. The same clue can
-  be added twice, and each copy is then a reason of its own.
+- Clues are numbered from 1 as they're accepted, and a number is never given to another clue. The same
+  clue can be added twice, and each copy is then a reason of its own. `clues` and the clues that are
+  blamed for a contradiction are listed by number.
 - A plain step comes from a clue or one of three rules: a tick crosses out its row and column, the
   last choice left gets a tick, and things that are together share their marks. The grid takes only
   plain steps.
@@ -44,6 +51,13 @@ There are none.
   within reach, and else that the hints don't reach it.
 - A withdrawal rubs off exactly the sheet's marks that are no longer within reach, so the sheet may
   keep one that the grid loses.
+- `restore` brings a withdrawn clue back under its old number, and reports the change as `add` does. It
+  refuses a current clue, a number that was never given, and anything but one number.
+- `restore` puts back the marks that the clue's last withdrawal rubbed off: all of them if it leaves a
+  contradiction, and otherwise those that are within reach. Its reply ends with the ones that weren't on
+  the sheet already, even with `--quiet`.
+- Where there's a choice of reasons, a restored clue counts as the newest. So the next hint, a `why` or
+  the set of clues that's blamed may not be the one from before the withdrawal.
 - `why` also traces a mark that's within reach but not in the grid, with no step that it doesn't need:
   each one is used by a later one, and the mark couldn't be reached with any of those suppositions left
   out. It may not be the shortest way. A supposition is one numbered step, and relies only on clues and
@@ -55,8 +69,9 @@ There are none.
   them out, and the rest of that set can all be true.
 - During a contradiction, there are no hints, nothing can be marked, and the grid's changes aren't
   listed. When it ends, the changes since the last good grid are, with `=` for each mark that's still
-  there though it relied on a clue that has gone since. A withdrawal that leaves a contradiction rubs
-  nothing off the sheet, and the one that ends it catches up. Meanwhile `why` traces just the grid's
-  marks, so that both sides of a clash can be followed, and doesn't repeat the warning.
+  there though it relied on a clue that has gone since and hasn't been restored. A withdrawal that
+  leaves a contradiction rubs nothing off the sheet, and the one that ends it catches up. Meanwhile `why`
+  traces just the grid's marks, so that both sides of a clash can be followed, and doesn't repeat the
+  warning.
 - The old helper has no ticks, so the two grids are compared by their crosses.
 - Nothing is saved between runs.
