@@ -23,7 +23,7 @@ pub spec fn none_is_spare(puzzle: Puzzle, numbers: [Int]) -> Bool {
   }
 }
 
-// The numbers of some clues that can't all be true, or none if the puzzle has an answer.
+// The numbers of some clues that can't all be true, in order, or none if the puzzle has an answer.
 pub fn find(puzzle: Puzzle) -> List<Int>? {
   claim if result is some(numbers) {
     cannot_all_be_true(puzzle, numbers) and none_is_spare(puzzle, numbers)
@@ -65,7 +65,8 @@ fn without_spare_clues(take suspects: Puzzle) -> List<Int> {
   proved require not suspects.has_answer()
   claim cannot_all_be_true(old suspects, result) and none_is_spare(old suspects, result)
 
-  entries = suspects.clues.entry_list()
+  // Each clue that's needed is put back at the end, so they finish in this order too.
+  entries = suspects.clues.entry_list().sorted_by(entry => entry.key)
   for at, MapEntry { key: number, value: clue } in entries {
     invariant every done in entries[..at] {
       every rest: Puzzle {

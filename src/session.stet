@@ -23,6 +23,7 @@ pub type Session {
   puzzle: Puzzle,
   sheet: Set<Mark> = Set(),  // The pupil's own marks, and the hints so far.
   last_number: Int = 0,  // Numbers are never used again, so that an old one can't name a new clue.
+  withdrawn: Map<Int, Clue> = Map(),  // The clues that can be restored, by number.
   tracker: Tracker,
   blamed: List<Int>? = none,  // The clues behind the contradiction, while there is one.
   pub readonly have_grids_differed: Bool = false,
@@ -125,7 +126,8 @@ pub fn Session.run(edit self, command: Str, rest: Str) -> List<Text> {
 
   match (command, rest) {
     ("add", _) => @add(@checked(rest))
-    ("withdraw", _) => @withdraw(@clue_number(rest))
+    ("withdraw", _) => @withdraw(@current_number(rest))
+    ("restore", _) => @restore(@withdrawn_number(rest))
     ("clues", "") => @list_clues()
     ("grid", "") => @draw_grid()
     ("check", "") => @check_answers()
@@ -134,7 +136,7 @@ pub fn Session.run(edit self, command: Str, rest: Str) -> List<Text> {
     ("mark", _) => @write(@checked_mark(rest))
     ("sheet", "") => @names.grid(@sheet)
     else => fail Refusal {
-      message: "expected add CLUE, withdraw NUMBER, why MARK, mark MARK, hint, sheet, grid, clues or check",
+      message: "expected add CLUE, withdraw NUMBER, restore NUMBER, why MARK, mark MARK, hint, sheet, grid, clues or check",
     }
   }
 }
@@ -151,9 +153,19 @@ fn Session.checked_mark(self, text: Str) -> Mark {
   }
 }
 
-fn Session.clue_number(self, text: Str) -> Int {
+fn Session.current_number(self, text: Str) -> Int {
   number = text.to_int() else fail Refusal { message: "withdraw takes the number of a clue" }
   if not @puzzle.clues.has(number) { fail Refusal { message: "there's no clue {number}" } }
+  number
+}
+
+fn Session.withdrawn_number(self, text: Str) -> Int {
+  number = text.to_int() else fail Refusal { message: "restore takes the number of a clue" }
+  if @puzzle.clues.has(number) {
+    fail Refusal { message: "clue {number} hasn't been withdrawn" }
+  }
+
+  if not @withdrawn.has(number) { fail Refusal { message: "there's no clue {number}" } }
   number
 }
 
@@ -184,6 +196,7 @@ fn Session.withdraw(edit self, number: Int) -> List<Text> {
   }
 
   var lines: List<Text> = ["Withdrew {@numbered(number)}"]
+  @withdrawn[number] = @puzzle.clues[number]
   survivors = @puzzle.withdraw(number)
   @helper.withdraw(number)
   @tracker.note_withdrawal(@puzzle.grid, survivors)
@@ -193,6 +206,15 @@ fn Session.withdraw(edit self, number: Int) -> List<Text> {
   erased = if @blamed is none { @sheet.difference(reach.among(@puzzle, @sheet)) } else { Set() }
   @sheet.remove_all(erased)
   lines + @report_change() + @labeled("Rubbed off the sheet:", erased.keys())
+}
+
+fn Session.restore(edit self, number: Int) -> List<Text> {
+  clue = @withdrawn.swap_remove(number) else panic("the clue was withdrawn")
+  @puzzle.add(number, clue)
+  @helper.add(number, clue)
+  @blamed = conflict.find(@puzzle)
+  var lines: List<Text> = ["Restored {@numbered(number)}"]
+  lines + @report_change()
 }
 
 fn Session.numbered(self, number: Int) -> Text {
@@ -235,7 +257,7 @@ fn Session.compare_grids(edit self) -> List<Text> {
 
 fn Session.list_clues(self) -> List<Text> {
   if @puzzle.clues.is_empty() { return ["There are no clues."] }
-  @puzzle.clues.keys().map(number => @numbered(number))
+  @puzzle.clues.keys().sorted().map(number => @numbered(number))
 }
 
 fn Session.draw_grid(edit self) -> List<Text> {

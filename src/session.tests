@@ -379,3 +379,65 @@ test "why supposes nothing during a contradiction" {
 
   expect session.say("why Ann is not in green") == "That isn't in the grid."
 }
+
+test "a restored clue has its old number, and can be withdrawn again" {
+  var session = session_after(["add Ann is with dog", "add Ben is not in red", "withdraw 1"])
+  expect session.say("restore 1") == """
+    Restored clue 1: Ann is with dog
+      + Ann is with dog
+      + Ann is not with cat, owl
+      + Ben is not with dog
+      + Cy is not with dog
+    """
+  expect session.say("add Cy is not with owl").starts_with("Added clue 3: ")
+  expect session.say("clues") == """
+    clue 1: Ann is with dog
+    clue 2: Ben is not in red
+    clue 3: Cy is not with owl
+    """
+  expect session.say("withdraw 1").starts_with("Withdrew clue 1: Ann is with dog\n  - ")
+  expect not session.have_grids_differed
+}
+
+test "a restored clue is blamed in its place, whether or not there's a clash" {
+  clues: List<Text> = each(
+    ["Ann is with dog", "dog is in red", "Ann is not in red"],
+    ["Ann is next to Ben", "Ben is next to Cy", "Cy is next to Ann"],
+  )
+
+  var session = session_after([])
+  for clue in clues { _ = session.say("add {clue}") }
+  number = each(1, 2, 3)
+  _ = session.say("withdraw {number}")
+  expect session.say("restore {number}") == """
+    Restored clue {number}: {clues[number - 1]}
+    Contradiction! These clues can't all be true:
+      clue 1: {clues[0]}
+      clue 2: {clues[1]}
+      clue 3: {clues[2]}
+    """
+}
+
+test "only a withdrawn clue can be restored" {
+  var session = session_after(["add Ann is with dog", "add Ben is in red", "withdraw 1"])
+  expect session.say("restore 2") fails Refusal { message: "clue 2 hasn't been withdrawn" }
+  for number in [3, 0, -1] {
+    expect (session.say("restore {number}") catch e { e.message }) == "there's no clue {number}"
+  }
+
+  for line in ["restore", "restore one", "restore 1 2"] {
+    expect session.say(line) fails Refusal { message: "restore takes the number of a clue" }
+  }
+
+  expect session.say("clues") == "clue 2: Ben is in red"
+  expect session.say("restore 1").starts_with("Restored clue 1: Ann is with dog\n")
+  expect session.say("restore 1") fails Refusal { message: "clue 1 hasn't been withdrawn" }
+  expect session.say("clues") == "clue 1: Ann is with dog\nclue 2: Ben is in red"
+}
+
+test "an unknown command is told the others" {
+  var session = session_after([])
+  expect session.say("undo") fails Refusal {
+    message: "expected add CLUE, withdraw NUMBER, restore NUMBER, why MARK, mark MARK, hint, sheet, grid, clues or check",
+  }
+}
