@@ -16,6 +16,9 @@ import ./wording { Names }
 // A line that can't be carried out.
 pub data Refusal { message: Text }
 
+// A clue that can be restored, and the marks that its last withdrawal rubbed off the sheet.
+data Withdrawal { clue: Clue, erased: Set<Mark> }
+
 pub type Session {
   names: Names,
   is_quiet: Bool,  // Whether to leave out the grid's changes, which give the answer away.
@@ -23,7 +26,7 @@ pub type Session {
   puzzle: Puzzle,
   sheet: Set<Mark> = Set(),  // The pupil's own marks, and the hints so far.
   last_number: Int = 0,  // Numbers are never used again, so that an old one can't name a new clue.
-  withdrawn: Map<Int, Clue> = Map(),  // The clues that can be restored, by number.
+  withdrawn: Map<Int, Withdrawal> = Map(),  // By the clue's number.
   tracker: Tracker,
   blamed: List<Int>? = none,  // The clues behind the contradiction, while there is one.
   pub readonly have_grids_differed: Bool = false,
@@ -196,7 +199,7 @@ fn Session.withdraw(edit self, number: Int) -> List<Text> {
   }
 
   var lines: List<Text> = ["Withdrew {@numbered(number)}"]
-  @withdrawn[number] = @puzzle.clues[number]
+  clue = @puzzle.clues[number]
   survivors = @puzzle.withdraw(number)
   @helper.withdraw(number)
   @tracker.note_withdrawal(@puzzle.grid, survivors)
@@ -205,16 +208,23 @@ fn Session.withdraw(edit self, number: Int) -> List<Text> {
   // Nothing is rubbed off during a contradiction. The withdrawal that ends it catches up.
   erased = if @blamed is none { @sheet.difference(reach.among(@puzzle, @sheet)) } else { Set() }
   @sheet.remove_all(erased)
+  @withdrawn[number] = Withdrawal { clue, erased }
   lines + @report_change() + @labeled("Rubbed off the sheet:", erased.keys())
 }
 
 fn Session.restore(edit self, number: Int) -> List<Text> {
-  clue = @withdrawn.swap_remove(number) else panic("the clue was withdrawn")
+  Withdrawal { clue, erased } = @withdrawn.swap_remove(number) else panic("the clue was withdrawn")
   @puzzle.add(number, clue)
   @helper.add(number, clue)
   @blamed = conflict.find(@puzzle)
+
+  // A mark may also have needed a clue that has gone since, and then it stays off. During a
+  // contradiction they all go back, and the withdrawal that ends it catches up.
+  missing = erased.difference(@sheet)
+  returning = if @blamed is none { reach.among(@puzzle, missing) } else { missing }
+  @sheet.add_all(returning)
   var lines: List<Text> = ["Restored {@numbered(number)}"]
-  lines + @report_change()
+  lines + @report_change() + @labeled("Back on the sheet:", returning.keys())
 }
 
 fn Session.numbered(self, number: Int) -> Text {

@@ -1,5 +1,5 @@
 import ./old_helper { OldHelper }
-import ./samples { ann, cat, green }
+import ./samples { ann, blue, cat, dog, green, owl }
 
 fn Session.say(edit self, line: Str) -> Text {
   (command, rest) = line.cut(' ')
@@ -380,14 +380,24 @@ test "why supposes nothing during a contradiction" {
   expect session.say("why Ann is not in green") == "That isn't in the grid."
 }
 
-test "a restored clue has its old number, and can be withdrawn again" {
-  var session = session_after(["add Ann is with dog", "add Ben is not in red", "withdraw 1"])
+test "a restored clue has its old number and its marks, and can be withdrawn again" {
+  var session = session_after([
+    "add Ann is with dog",
+    "add Ben is not in red",
+    "mark Ann is not with owl",
+    "mark Ann is with dog",
+    "mark Ann is not with cat",
+    "withdraw 1",
+  ])
+
   expect session.say("restore 1") == """
     Restored clue 1: Ann is with dog
       + Ann is with dog
       + Ann is not with cat, owl
       + Ben is not with dog
       + Cy is not with dog
+      Back on the sheet: Ann is with dog
+      Back on the sheet: Ann is not with cat, owl
     """
   expect session.say("add Cy is not with owl").starts_with("Added clue 3: ")
   expect session.say("clues") == """
@@ -440,4 +450,88 @@ test "an unknown command is told the others" {
   expect session.say("undo") fails Refusal {
     message: "expected add CLUE, withdraw NUMBER, restore NUMBER, why MARK, mark MARK, hint, sheet, grid, clues or check",
   }
+}
+
+test "marks that take supposing go back on the sheet too" {
+  clues = ["add dog is next to Cy", "add owl is left of Cy", "add dog is next to Ben"]
+  var session = session_after(clues, is_quiet: true)
+  for mark in ["Ann is with dog", "Ann is in green", "owl is not in blue"] {
+    expect session.say("mark {mark}") == "Marked: {mark}"
+  }
+
+  _ = session.say("withdraw 3")
+  expect session.say("check") == "The clues have more than one answer."
+  expect session.say("restore 3") == """
+    Restored clue 3: dog is next to Ben
+      Back on the sheet: Ann is with dog
+      Back on the sheet: Ann is in green
+    """
+  expect session.say("check") == "The clues have exactly one answer.\nHints solve it by supposing."
+  expect session.sheet == Set.of([tick(ann, dog), tick(ann, green), cross(owl, blue)])
+}
+
+test "a mark that's on the sheet again isn't listed as back" {
+  var session = session_after(["add Ann is with dog", "mark Ann is with dog"], is_quiet: true)
+  for line in ["mark Ann is not with cat", "withdraw 1", "add Ann is not with cat"] {
+    _ = session.say(line)
+  }
+
+  expect session.say("mark Ann is not with cat") == "Marked: Ann is not with cat"
+  expect session.say("restore 1")
+    == "Restored clue 1: Ann is with dog\n  Back on the sheet: Ann is with dog"
+  expect session.say("withdraw 2") == "Withdrew clue 2: Ann is not with cat"
+  expect session.sheet == Set.of([tick(ann, dog), cross(ann, cat)])
+}
+
+test "only a clue's last withdrawal counts" {
+  mark = "Ann is not in red"
+  var session = session_after(["add {mark}", "mark {mark}", "withdraw 1"], is_quiet: true)
+  expect session.say("restore 1") == "Restored clue 1: {mark}\n  Back on the sheet: {mark}"
+  _ = session.say("add {mark}")
+  expect session.say("withdraw 1") == "Withdrew clue 1: {mark}"
+  expect session.say("withdraw 2") == "Withdrew clue 2: {mark}\n  Rubbed off the sheet: {mark}"
+  expect session.say("restore 1") == "Restored clue 1: {mark}"
+  expect session.say("restore 2") == "Restored clue 2: {mark}\n  Back on the sheet: {mark}"
+}
+
+test "the marks go back even if that leaves a contradiction" {
+  var session = session_after(["add Ann is with dog", "mark Ann is with dog"], is_quiet: true)
+  for line in ["withdraw 1", "add Ann is with cat", "mark Ann is with cat"] {
+    _ = session.say(line)
+  }
+
+  expect session.say("restore 1") == """
+    Restored clue 1: Ann is with dog
+    Contradiction! These clues can't all be true:
+      clue 1: Ann is with dog
+      clue 2: Ann is with cat
+      Back on the sheet: Ann is with dog
+    """
+  expect session.say("withdraw 2")
+    == "Withdrew clue 2: Ann is with cat\n  Rubbed off the sheet: Ann is with cat"
+  expect session.sheet == Set.of([tick(ann, dog)])
+}
+
+// With the dog in blue, "Ann is in red" would be false of every answer.
+test "a mark that also needed a clue that has gone since stays off the sheet" {
+  var session = session_after(["add Ann is with dog", "add dog is in red"], is_quiet: true)
+  for line in ["mark Ann is with dog", "mark Ann is in red", "withdraw 1", "withdraw 2"] {
+    _ = session.say(line)
+  }
+
+  if each(false, true) { _ = session.say("add dog is in blue") }
+  expect session.say("restore 1")
+    == "Restored clue 1: Ann is with dog\n  Back on the sheet: Ann is with dog"
+  _ = session.say("restore 2")
+  expect session.sheet == Set.of([tick(ann, dog)])
+}
+
+test "a mark that the end of a contradiction rubs off goes back with the clue that ended it" {
+  var session = session_after(["add Ann is not in red", "mark Ann is not in red"], is_quiet: true)
+  for line in ["add Cy is with dog", "add Cy is not with dog", "withdraw 1", "withdraw 3"] {
+    _ = session.say(line)
+  }
+
+  expect session.say("restore 1") == "Restored clue 1: Ann is not in red"
+  expect session.say("restore 3").ends_with("dog\n  Back on the sheet: Ann is not in red")
 }
