@@ -1,6 +1,8 @@
 // What has happened to the grid since its changes were last listed. That's several additions and
 // withdrawals ago if there has been a contradiction.
 import ./marks { Mark }
+import ./puzzle { Puzzle }
+import ./rules { Rule }
 import ./store { Store }
 
 pub data Changes {
@@ -11,33 +13,41 @@ pub data Changes {
 
 pub type Tracker {
   pub readonly listed: Set<Mark>,  // The grid as of the last list.
-  doubted: Set<Mark> = Set(),      // The marks that have lost a reason since then.
+  reasons: List<Rule>,             // The steps that had made those marks, in order.
 }
 
-pub fn Tracker.new(grid: Store) -> Tracker { Tracker { listed: grid.marks() } }
-
-// A mark that went with the clue counts too, since a new clue may bring it back before the next
-// list.
-pub fn Tracker.note_withdrawal(edit self, grid: Store, survivors: [Mark]) {
-  @doubted.extend(survivors)
-  @doubted.add_all(@listed.filter(mark => not grid.has(mark)))
+pub fn Tracker.new(grid: Store) -> Tracker {
+  Tracker { listed: grid.marks(), reasons: grid.trail.steps }
 }
 
-pub fn Tracker.catch_up(edit self, grid: Store) -> Changes {
+pub fn Tracker.catch_up(edit self, puzzle: Puzzle) -> Changes {
   // Someone who follows the lists always has the grid.
   claim every mark: Mark {
-    @listed.has(mark) == grid.has(mark)
-      and result.added.has(mark) == (grid.has(mark) and not (old @listed).has(mark))
-      and result.removed.has(mark) == ((old @listed).has(mark) and not grid.has(mark))
+    @listed.has(mark) == puzzle.grid.has(mark)
+      and result.added.has(mark) == (puzzle.grid.has(mark) and not (old @listed).has(mark))
+      and result.removed.has(mark) == ((old @listed).has(mark) and not puzzle.grid.has(mark))
   }
 
-  claim every mark in result.rescued { (old @listed).has(mark) and grid.has(mark) }
+  claim every mark in result.rescued { (old @listed).has(mark) and puzzle.grid.has(mark) }
 
-  before = replace(edit @listed, grid.marks())
-  doubted = replace(edit @doubted, Set())
+  doubted = @doubted(puzzle)
+  before = replace(edit @listed, puzzle.grid.marks())
+  @reasons = puzzle.grid.trail.steps
   Changes {
     added: @listed.difference(before),
     removed: before.difference(@listed),
     rescued: doubted.intersection(before).intersection(@listed),
   }
+}
+
+// The listed marks that relied on a clue that the puzzle no longer has, directly or not. A clue
+// that went and was restored doesn't count.
+fn Tracker.doubted(self, puzzle: Puzzle) -> Set<Mark> {
+  var marks = Set<Mark>()
+  for step in @reasons {
+    has_gone = step.basis is :clue(number) and not puzzle.clues.has(number)
+    if has_gone or step.needs.any(need => marks.has(need)) { marks.add(step.gives) }
+  }
+
+  marks
 }

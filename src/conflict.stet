@@ -82,7 +82,7 @@ fn without_spare_clues(take suspects: Puzzle) -> List<Int> {
     invariant suspects.is_part_of(old suspects) and not suspects.has_answer()
 
     spec before = suspects
-    _ = suspects.withdraw(number)
+    suspects.withdraw(number)
     if not is_impossible(edit suspects) {
       suspects.add(number, clue)
       prove before.is_part_of(suspects) and suspects.is_part_of(before)

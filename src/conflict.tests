@@ -71,7 +71,7 @@ fn hidden_contradiction(edit rng: random.Rng, size: Size) -> List<Clue> {
       clue = rng.choice(choices) else panic("there are clues")
       puzzle.add(number, clue)
       if puzzle.has_clash() {
-        _ = puzzle.withdraw(number)
+        puzzle.withdraw(number)
         continue
       }
 

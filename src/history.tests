@@ -21,6 +21,9 @@ type User {
   reached: Set<Mark>? = none,
   blame: List<Text>? = none,  // The report of the contradiction, while there is one.
   sheet: Set<Mark> = Set(),   // The hints and accepted marks, less those that were rubbed off.
+
+  // Each clue that has ever been withdrawn, and the marks that were rubbed off the last time.
+  withdrawn: Map<Int, (Clue, Set<Mark>)> = Map(),
 }
 
 fn puzzle_of(size: Size, clues: [Clue]) -> Puzzle {
@@ -84,12 +87,48 @@ fn User.add(edit self, clue: Clue) {
 fn User.withdraw(edit self, number: Int) {
   reply = @say("withdraw {number}")
   expect reply[0] == "Withdrew {@numbered(number)}"
+  clue = @clues[number]
   @clues.retain((kept, _) => kept != number)
   @read_change(reply[1..].filter(line => not line.starts_with("  Rubbed off the sheet: ")))
 
   lost = if @blame is none { @sheet.difference(@reach()) } else { Set() }
   expect listed(reply, "Rubbed off the sheet:") == lost
   @sheet.remove_all(lost)
+  @withdrawn[number] = (clue, lost)
+}
+
+fn User.restore(edit self, number: Int) {
+  if @clues.has(number) {
+    return @be_refused(number, "clue {number} hasn't been withdrawn")
+  }
+
+  if not 1 <= number <= @last_number { return @be_refused(number, "there's no clue {number}") }
+
+  (clue, lost) = copy @withdrawn[number]
+  @clues[number] = clue
+  reply = @say("restore {number}")
+  expect reply[0] == "Restored {@numbered(number)}"
+  end = reply.size - reply.count(line => line.starts_with("  Back on the sheet: "))
+  @read_change(reply[1..end])
+
+  allowed = if @blame is none { lost.intersection(@reach()) } else { copy lost }
+  expect listed(reply[end..], "Back on the sheet:") == allowed.difference(@sheet)
+  @sheet.add_all(allowed)
+}
+
+fn User.be_refused(edit self, number: Int, message: Str) {
+  expect (@script.run("restore {number}").join("\n") catch e { e.message }) == message
+}
+
+fn User.withdraw_and_restore(edit self, number: Int) {
+  before = @clues_grid_and_sheet()
+  @withdraw(number)
+  @restore(number)
+  expect @clues_grid_and_sheet() == before
+}
+
+fn User.clues_grid_and_sheet(edit self) -> (List<Text>, Set<Mark>, List<Text>) {
+  (@say("clues"), drawn(@size, @say("grid")), @say("sheet"))
 }
 
 fn User.read_change(edit self, lines: [Text]) {
@@ -100,8 +139,9 @@ fn User.read_change(edit self, lines: [Text]) {
 
 fn User.read_blame(edit self, lines: [Text]) {
   expect lines[0] == "Contradiction! These clues can't all be true:"
-  culprits = lines[1..].map(line => @clues[@cited(line.trim_prefix("  "))])
-  expect @answer_count(culprits) == 0
+  numbers = lines[1..].map(line => @cited(line.trim_prefix("  ")))
+  culprits = numbers.map(number => @clues[number])
+  expect numbers.is_sorted() and @answer_count(culprits) == 0
 
   for at in 0..culprits.size {
     expect @answer_count(culprits[..at] + culprits[at + 1..]) > 0
@@ -245,7 +285,7 @@ fn User.ask_why(edit self, mark: Mark) {
 
 // Runs the commands that only look.
 fn User.look(edit self) {
-  clues = @clues.keys().map(number => @numbered(number))
+  clues = @clues.keys().sorted().map(number => @numbered(number))
   expect @say("clues") == if clues.is_empty() { ["There are no clues."] } else { clues }
 
   expect drawn(@size, @say("sheet")) == @sheet
@@ -304,11 +344,11 @@ fn play(seed: u64, size: Size) {
 
   // Clues about neighbors are the likeliest to need supposing.
   neighbors = true_clues.filter(clue => clue is :next_to(_, _) | :left_of(_, _))
-  for _ in 0..78 {
+  for _ in 0..90 {
     numbers = user.clues.keys()
     false_numbers = numbers.filter(number => not secret.fits(user.clues[number]))
     marks = if rng.below(2) == 0 { user.grid.keys() } else { any_marks }
-    match rng.below(26) {
+    match rng.below(30) {
       0..=2 => if rng.choice(true_clues) is some(clue) { user.add(clue) }
       3 => if rng.choice(clues) is some(clue) { user.add(clue) }
       4 => if rng.choice(numbers) is some(number) { user.add(copy user.clues[number]) }
@@ -324,6 +364,9 @@ fn play(seed: u64, size: Size) {
         user.mark(mark)
       }
       24 => user.take_all_hints()
+      25 | 26 => if rng.choice(user.withdrawn.keys()) is some(number) { user.restore(number) }
+      27 => user.restore(rng.below(user.last_number + 3))
+      28 => if rng.choice(numbers) is some(number) { user.withdraw_and_restore(number) }
       else => user.look()
     }
   }

@@ -58,8 +58,7 @@ pub fn Puzzle.add(edit self, number: Int, clue: Clue) {
   @grid.add(rules.of_clue(@size, number, clue))
 }
 
-// Returns the marks that relied on the clue, but have another reason.
-pub fn Puzzle.withdraw(edit self, number: Int) -> List<Mark> {
+pub fn Puzzle.withdraw(edit self, number: Int) {
   claim @size == old @size and not @clues.has(number)
   claim every other: Int {
     other == number or @clues.get(other) == (old @clues).get(other)

@@ -1,4 +1,5 @@
 import random
+import ./changes { Tracker }
 import ./marks { cross, tick }
 import ./model { all_answers, all_clues, answers_to }
 import ./old_helper { Helper }
@@ -11,7 +12,10 @@ test "a deduction goes with its clue, unless it has another reason" {
   puzzle.add(3, :together(ben, cat))
   expect puzzle.grid.has(tick(ann, red)) and puzzle.grid.has(tick(cy, owl))
 
-  expect puzzle.withdraw(1) == [cross(ann, cat), cross(ben, dog), cross(ben, red)]
+  var tracker = Tracker.new(puzzle.grid)
+  puzzle.withdraw(1)
+  expect tracker.catch_up(puzzle).rescued
+    == Set.of([cross(ann, cat), cross(ben, dog), cross(ben, red)])
   expect not puzzle.grid.has(tick(ann, red)) and not puzzle.grid.has(tick(cy, owl))
 }
 
@@ -32,7 +36,7 @@ test "after every change the grid is a fresh one's, the old helper's, and true" 
   var puzzle = Puzzle.new(size), helper = Helper.open(List.filled_by(3 * size, at => "n{at}"))
   for number in 0..20 {
     if rng.below(3) == 0 and rng.choice(puzzle.clues.keys()) is some(withdrawn) {
-      _ = puzzle.withdraw(withdrawn)
+      puzzle.withdraw(withdrawn)
       helper.withdraw(withdrawn)
     } else {
       clue = rng.choice(if rng.below(8) == 0 { clues } else { true_clues }) else panic("no clues")

@@ -85,7 +85,7 @@ fn count_by_guessing(edit puzzle: Puzzle, enough: Int, edit weights: Map<Questio
       found += count_by_guessing(edit puzzle, enough - found, edit weights)
     }
 
-    _ = puzzle.withdraw(number)
+    puzzle.withdraw(number)
   }
 
   found

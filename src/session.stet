@@ -200,9 +200,8 @@ fn Session.withdraw(edit self, number: Int) -> List<Text> {
 
   var lines: List<Text> = ["Withdrew {@numbered(number)}"]
   clue = @puzzle.clues[number]
-  survivors = @puzzle.withdraw(number)
+  @puzzle.withdraw(number)
   @helper.withdraw(number)
-  @tracker.note_withdrawal(@puzzle.grid, survivors)
   if @blamed is not none { @blamed = conflict.find(@puzzle) }
 
   // Nothing is rubbed off during a contradiction. The withdrawal that ends it catches up.
@@ -252,7 +251,7 @@ fn Session.contradiction(self) -> List<Text>? {
 fn Session.grid_changes(edit self) -> List<Text> {
   if @is_quiet { return [] }
 
-  Changes { added, removed, rescued } = @tracker.catch_up(@puzzle.grid)
+  Changes { added, removed, rescued } = @tracker.catch_up(@puzzle)
   lines =
     @labeled("+", added.keys()) + @labeled("-", removed.keys()) + @labeled("=", rescued.keys())
   if lines.is_empty() { ["  The grid is unchanged."] } else { lines }

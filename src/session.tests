@@ -535,3 +535,30 @@ test "a mark that the end of a contradiction rubs off goes back with the clue th
   expect session.say("restore 1") == "Restored clue 1: Ann is not in red"
   expect session.say("restore 3").ends_with("dog\n  Back on the sheet: Ann is not in red")
 }
+
+test "a clue that goes and comes back during a contradiction gives its marks no `=`" {
+  var session =
+    session_after(["add Ann is not in red", "add Cy is with dog", "add Cy is not with dog"])
+
+  for line in ["withdraw 1", "restore 1"] { expect session.say(line).contains("Contradiction!") }
+  expect session.say("withdraw 3")
+    == "Withdrew clue 3: Cy is not with dog\n  The grid is unchanged."
+}
+
+test "but a mark gets one if it also relied on a clue that's still withdrawn" {
+  var session = session_after([
+    "add Ann is not in red",
+    "add Ann is not in green",
+    "add Ann is in blue",
+    "add Ann is not in blue",
+  ])
+
+  for line in ["withdraw 1", "withdraw 2", "restore 1"] { _ = session.say(line) }
+  expect session.say("withdraw 4") == """
+    Withdrew clue 4: Ann is not in blue
+      = Ann is in blue
+      = Ann is not in green
+      = Ben is not in blue
+      = Cy is not in blue
+    """
+}

@@ -35,19 +35,18 @@ pub fn Store.add(edit self, rules: [Rule]) {
 }
 
 // Removes a clue's rules, and the marks whose reasons relied on them, directly or not. Any of those
-// that has another reason is then made again. Returns the marks that survived in that way.
-pub fn Store.withdraw(edit self, number: Int) -> List<Mark> {
+// that has another reason is then made again.
+pub fn Store.withdraw(edit self, number: Int) {
   claim @rules == (old @rules).filter(rule => rule.basis != :clue(number))
 
   @rules.retain(rule => rule.basis != :clue(number))
-  var kept = Trail.new(), doubted = List<Mark>()
+  var kept = Trail.new()
   for step in @trail.steps {
-    if step.basis == :clue(number) or not kept.apply(step) { doubted.push(step.gives) }
+    if step.basis != :clue(number) { _ = kept.apply(step) }
   }
 
   kept.settle(@rules)
   @trail = kept
-  doubted.filter(mark => @trail.has(mark))
 }
 
 // A store's marks depend on its rules alone, and not on their order or on what came and went: a

@@ -14,26 +14,27 @@ fn numbers(store: Store) -> List<Size> { store.marks().map(mark => mark.first.in
 test "a withdrawal takes back a whole chain, and nothing else" {
   var store = Store.new([rule(1, [], 1), rule(2, [1], 2), rule(3, [2], 3), rule(4, [], 4)])
   expect numbers(store) == [1, 2, 3, 4]
-  expect store.withdraw(1) == []
+  store.withdraw(1)
   expect numbers(store) == [4]
 }
 
 test "a mark with another reason survives, and so does what follows from it" {
   var store = Store.new([rule(1, [], 1), rule(2, [1], 2)])
   store.add([rule(3, [], 1)])
-  expect store.withdraw(1) == [numbered(1), numbered(2)]
+  store.withdraw(1)
+  expect numbers(store) == [1, 2]
   expect store.trail.steps == [rule(3, [], 1), rule(2, [1], 2)]
 }
 
 test "two marks can't keep each other alive" {
   var store = Store.new([rule(1, [], 1), rule(2, [1], 2), rule(3, [2], 1)])
-  expect store.withdraw(1) == []
+  store.withdraw(1)
   expect numbers(store) == []
 }
 
 test "a mark that didn't rely on the clue keeps its reason" {
   var store = Store.new([rule(1, [2], 1), rule(2, [], 1), rule(3, [], 2), rule(4, [], 3)])
-  expect store.withdraw(4) == []
+  store.withdraw(4)
   expect store.trail.steps == [rule(2, [], 1), rule(3, [], 2)]
 }
 
@@ -50,7 +51,7 @@ test "any history ends where a fresh store does" (changes: List<Change>) {
         left.push(added)
       }
       :withdraw(clue) => {
-        _ = store.withdraw(clue)
+        store.withdraw(clue)
         left.retain(kept => kept.basis != :clue(clue))
       }
     }
