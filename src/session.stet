@@ -43,8 +43,14 @@ pub type Session {
     every mark in @sheet { is_within_reach(@puzzle, mark) }
   }
 
-  // A new clue's number is above every one that has been given.
-  claim every number, _ in @puzzle.clues { number <= @last_number }
+  // Each number that has been given names a current clue or a withdrawn one, and never both. So a
+  // new clue's number is above them all.
+  claim @last_number >= 0
+  claim every number: Int {
+    (1 <= number <= @last_number) == (@puzzle.clues.has(number) or @withdrawn.has(number))
+  }
+
+  claim every number, _ in @withdrawn { not @puzzle.clues.has(number) }
   claim every method { @last_number >= old @last_number }
 
   // A difference between the grids is never forgotten.
@@ -78,10 +84,17 @@ pub fn Session.new(take names: Names, is_quiet: Bool = false) -> Session {
 
 // Carries out a command, and returns the lines to print.
 pub fn Session.run(edit self, command: Str, rest: Str) -> List<Text> {
-  // Only `add` brings a clue, and it's the one that the checker read.
+  // A line that's refused changes nothing.
+  claim if fails { identical(self, old self) }
+
+  // Only `add` and `restore` bring a clue. `add` brings the one that the checker read.
   claim every number, clue in @puzzle.clues {
-    (old @puzzle.clues).get(number) == clue or (command == "add" and number == @last_number)
+    (old @puzzle.clues).get(number) == clue
+      or (command == "add" and number == @last_number)
+      or (command == "restore" and rest.to_int() == number)
   }
+
+  claim command == "add" or @last_number == old @last_number
 
   claim every OldHelper.check returned clue {
     command != "add"
@@ -91,6 +104,35 @@ pub fn Session.run(edit self, command: Str, rest: Str) -> List<Text> {
   // `withdraw` takes back the clue that it names, and nothing else ever goes.
   claim every number, _ in old @puzzle.clues {
     @puzzle.clues.has(number) != (command == "withdraw" and rest.to_int() == number)
+  }
+
+  // The clue is kept with the marks that were rubbed off, and nothing else changes those.
+  claim every number, kept in @withdrawn {
+    if (old @withdrawn).get(number) is some(before) {
+      identical(kept, before)
+    } else {
+      (old @puzzle.clues).get(number) == kept.clue and every mark: Mark {
+        kept.erased.has(mark) == ((old @sheet).has(mark) and not @sheet.has(mark))
+      }
+    }
+  }
+
+  // `restore` brings back the clue that it names, with those of its marks that may be on the sheet.
+  claim if command == "restore" {
+    if rest.to_int() is some(number) and (old @withdrawn).get(number) is some(kept) {
+      succeeds and @puzzle.clues.get(number) == kept.clue and every mark: Mark {
+        @sheet.has(mark)
+          == ((old @sheet).has(mark)
+            or (kept.erased.has(mark) and (@blamed is not none or is_within_reach(@puzzle, mark))))
+      }
+    } else {
+      fails
+    }
+  }
+
+  // A withdrawal puts nothing on the sheet.
+  claim if command == "withdraw" {
+    every mark in @sheet { (old @sheet).has(mark) }
   }
 
   // No command costs the pupil a mark that's still within reach, or any during a contradiction.
@@ -142,6 +184,46 @@ pub fn Session.run(edit self, command: Str, rest: Str) -> List<Text> {
       message: "expected add CLUE, withdraw NUMBER, restore NUMBER, why MARK, mark MARK, hint, sheet, grid, clues or check",
     }
   }
+}
+
+// Withdrawing a clue and restoring it straight away leaves the clues, the grid and the sheet as
+// they were. This is only here to be proved.
+pub fn restoring_undoes_a_withdrawal(edit session: Session, number: Str) {
+  claim if number.to_int() is some(current) and (old session.puzzle.clues).has(current) { succeeds }
+  claim session.puzzle.clues == old session.puzzle.clues and session.sheet == old session.sheet
+  claim every mark: Mark {
+    session.puzzle.grid.has(mark) == (old session.puzzle.grid).has(mark)
+  }
+
+  _ = session.run("withdraw", number)
+  spec between = session
+  spec current = number.to_int() else 0
+  prove (old session.puzzle.clues).has(current) and not (old session.withdrawn).has(current)
+  prove between.withdrawn.has(current)
+  spec erased = between.withdrawn[current].erased
+  prove every mark: Mark {
+    (old session.sheet).has(mark) == (between.sheet.has(mark) or erased.has(mark))
+  }
+
+  _ = session.run("restore", number)
+  prove every mark: Mark {
+    session.sheet.has(mark)
+      == (between.sheet.has(mark)
+        or (erased.has(mark)
+          and (session.blamed is not none or is_within_reach(session.puzzle, mark))))
+  }
+
+  prove every other: Int {
+    session.puzzle.clues.get(other) == (old session.puzzle.clues).get(other)
+  }
+
+  proof puzzle.same_clues_give_the_same_grid(old session.puzzle, session.puzzle)
+  proof reach.more_clues_reach_further(old session.puzzle, session.puzzle)
+
+  // Unless there's a contradiction, the old marks were all within reach, so none stays off.
+  prove session.blamed is not none or (old session.puzzle).has_answer()
+  prove every mark in old session.sheet { session.sheet.has(mark) }
+  prove every mark in session.sheet { (old session.sheet).has(mark) }
 }
 
 fn Session.checked(self, text: Str) -> Clue {
@@ -212,8 +294,21 @@ fn Session.withdraw(edit self, number: Int) -> List<Text> {
 }
 
 fn Session.restore(edit self, number: Int) -> List<Text> {
+  claim (old @withdrawn).get(number) is some(kept)
+    and @puzzle.clues.get(number) == kept.clue
+    and every mark: Mark {
+      @sheet.has(mark)
+        == ((old @sheet).has(mark)
+          or (kept.erased.has(mark) and (@blamed is not none or is_within_reach(@puzzle, mark))))
+    }
+
+  claim every other: Int {
+    other == number or @puzzle.clues.get(other) == (old @puzzle.clues).get(other)
+  }
+
   Withdrawal { clue, erased } = @withdrawn.swap_remove(number) else panic("the clue was withdrawn")
   @puzzle.add(number, clue)
+  proof reach.more_clues_reach_further(old @puzzle, @puzzle)
   @helper.add(number, clue)
   @blamed = conflict.find(@puzzle)
 
