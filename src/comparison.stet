@@ -32,6 +32,8 @@ pub fn of(grid: Store, ruled_out: [(Thing, Thing)]) -> Difference {
 
   only_old = theirs.difference(ours)
   only_new = ours.difference(theirs)
+
+  // Each side has just the crosses that the other lacks.
   prove every mark: Mark {
     only_old.has(mark) == (theirs.has(mark) and not ours.has(mark))
   }

@@ -131,6 +131,7 @@ pub fn steps_to(puzzle: Puzzle, mark: Mark) -> List<Rule> {
   for spare in supposed_in(steps) {
     invariant every step in steps { is_allowed(puzzle.grid.rules, puzzle.size, step) }
 
+    // So each supposition among the steps is of a tick in one of the grid's cells.
     proof the_grid_never_supposes(puzzle)
     fewer = by_supposing(puzzle, book, supposed_in(steps).filter(tick => tick != spare))
     if fewer.has(mark) { steps = fewer.steps_behind([mark]) }

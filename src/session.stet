@@ -280,6 +280,16 @@ fn Session.withdraw(edit self, number: Int) -> List<Text> {
       == ((old @sheet).has(mark) and (@blamed is not none or is_within_reach(@puzzle, mark)))
   }
 
+  claim @withdrawn.get(number) is some(kept)
+    and (old @puzzle.clues).get(number) == kept.clue
+    and every mark: Mark {
+      kept.erased.has(mark) == ((old @sheet).has(mark) and not @sheet.has(mark))
+    }
+
+  claim every other, kept in @withdrawn {
+    other == number or ((old @withdrawn).get(other) is some(before) and identical(kept, before))
+  }
+
   var lines: List<Text> = ["Withdrew {@numbered(number)}"]
   clue = @puzzle.clues[number]
   @puzzle.withdraw(number)
@@ -304,6 +314,10 @@ fn Session.restore(edit self, number: Int) -> List<Text> {
 
   claim every other: Int {
     other == number or @puzzle.clues.get(other) == (old @puzzle.clues).get(other)
+  }
+
+  claim every other, kept in @withdrawn {
+    (old @withdrawn).get(other) is some(before) and identical(kept, before)
   }
 
   Withdrawal { clue, erased } = @withdrawn.swap_remove(number) else panic("the clue was withdrawn")
