@@ -43,6 +43,17 @@ test "a refused line is reported, and the rest still run" with scenarios {
   })
 }
 
+test "so is a restore that's refused" with scenarios {
+  with_tool(() => {
+    expect run_command("--quiet names -", input: "add Ann is in red\nrestore 1\nrestore 2\nclues")
+      == CommandResult {
+        exit_code: 1,
+        stdout: "Added clue 1: Ann is in red\nclue 1: Ann is in red\n",
+        stderr: "clues: -:2: clue 1 hasn't been withdrawn\nclues: -:3: there's no clue 2\n",
+      }
+  })
+}
+
 test "a file that can't be read ends the run" with scenarios {
   with_tool(() => {
     expect run_command("x names")

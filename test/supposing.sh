@@ -54,3 +54,6 @@ Withdrew clue 2: p1 is next to p0
   Rubbed off the sheet: $last_mark
 END
 tail -n 4 out | diff expected -
+
+printf 'mark %s\nwithdraw 2\nrestore 2\n' "$last_mark" | run_within 1
+test "$(tail -n 1 out)" = "  Back on the sheet: $last_mark"
