@@ -73,6 +73,7 @@ from the clues. The grid never supposes, so the sheet can have more marks than t
 | `people`, `pets`, `houses` and their names | These come first, and have the same length. Houses go from left to right. |
 | `add CLUE` | `A is with B`, `A is not with B`, `A is with B or C`, `A is next to B` or `A is left of B`. You can write `in` for `with`. |
 | `withdraw NUMBER` | Takes a clue back, and rubs off the sheet what's no longer within reach. |
+| `restore NUMBER` | Brings a withdrawn clue back under its old number, with the marks that its last withdrawal rubbed off. Unless that leaves a contradiction, a mark that's no longer within reach stays off. |
 | `clues`, `grid` | Lists the clues, or draws the grid: `O` is a tick, `x` a cross, and `!` both. |
 | `check` | Says whether the clues have exactly one answer, and if so, whether hints solve it. |
 | `why A is [not] with B` | Traces a mark that's within reach back to the clues. |
@@ -87,13 +88,19 @@ before 1.
 There's no limit on size, but it's made for puzzles that people solve. Entering four clues a house and
 taking every plain hint took 0.2 s with 8 houses, 19 s with 20, and 145 s and 115 MB with 30. A reply
 that has to suppose took under 0.1 s with 6 houses, about 0.3 s with 20, and 1 to 3 s with 30. Each
-addition searches for an answer, and awkward clues can make that much slower. Pairs of neighbors who
-can't all fit in the street took 0.1 s with 8 houses, 2 s with 12, and 24 s with 14.
+addition or restore searches for an answer, and awkward clues can make that much slower. Pairs of
+neighbors who can't all fit in the street took 0.1 s with 8 houses, 2 s with 12, and 24 s with 14.
 
 ## What's proved
-These hold for every size of puzzle, and every history of additions and withdrawals.
-- `add` adds the clue that the checker read, and `withdraw` takes back the one that it names. Nothing
-  else changes the clues.
+These hold for every size of puzzle, and every history of additions, withdrawals and restores.
+- `add` adds the clue that the checker read, `withdraw` takes back the one that it names, and `restore`
+  brings that one back under the same number. Nothing else changes the clues, and only `add` uses up a
+  number.
+- `restore` is accepted exactly for the number of a withdrawn clue. A refused command changes nothing.
+- `restore` puts back the marks that the clue's last withdrawal rubbed off, and no others: all of them
+  if it leaves a contradiction, and otherwise those that are within reach.
+- Withdrawing a clue and restoring it straight away leaves the same clues, and the same marks in the
+  grid and on the sheet, even during a contradiction. The reasons that are given for them may differ.
 - The same clues always give the same marks. So after a withdrawal, the grid is exactly the one that
   the remaining clues give alone.
 - If one of the rules gives a mark from the remaining clues and marks, the grid has it. Every recorded
@@ -114,9 +121,9 @@ These hold for every size of puzzle, and every history of additions and withdraw
   that have an answer. Each is a rule or a supposition, and uses only marks from the steps before it.
 - The marks that are picked for `+` and `-` are exactly those that came and went since the last lists.
   Without `--quiet`, those only fall behind the grid during a contradiction.
-- The old helper is sent each addition and withdrawal that the new grid gets, and no others. Its
-  crosses are fetched after each one. A difference is noted exactly when they aren't the new grid's,
-  and is never forgotten.
+- The old helper is sent each addition and withdrawal that the new grid gets, and no others. A restore
+  is sent as an addition. Its crosses are fetched after each one. A difference is noted exactly when
+  they aren't the new grid's, and is never forgotten.
 
 The proofs start from a clue as the C checker returns it, and stop at the marks and clue numbers that
 are to be put into words. They're about calls that return, so they don't rule out a panic or a search
@@ -131,8 +138,9 @@ that takes too long.
 ## What's only tested
 - Everything that's printed. Random histories with 1 to 4 houses are read back as a user would read
   them, and held to a fresh grid, a slow solver and brute force. That covers the lists of changes, the
-  blame, the rubbed-off marks, the drawings, `--quiet`, the replies to `mark`, and the reason and marks
-  in each hint and `why`.
+  blame, the order of the clues, the marks that are listed as rubbed off or back, the drawings,
+  `--quiet`, the replies to `mark`, why a `restore` is refused, and the reason and marks in each hint
+  and `why`.
 - Which tick a hint supposes, which clash it shows, the order of its steps, and that it adds only one
   mark to the sheet.
 - Which marks get `=`, and that a supposition or a `why` has no step that it doesn't need.
