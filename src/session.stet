@@ -260,6 +260,8 @@ fn Session.add(edit self, clue: Clue) -> List<Text> {
     other == @last_number or @puzzle.clues.get(other) == (old @puzzle.clues).get(other)
   }
 
+  claim is_up_to_date(self)
+
   @last_number += 1
   @puzzle.add(@last_number, clue)
   proof reach.more_clues_reach_further(old @puzzle, @puzzle)
@@ -290,6 +292,8 @@ fn Session.withdraw(edit self, number: Int) -> List<Text> {
     other == number or ((old @withdrawn).get(other) is some(before) and identical(kept, before))
   }
 
+  claim is_up_to_date(self)
+
   var lines: List<Text> = ["Withdrew {@numbered(number)}"]
   clue = @puzzle.clues[number]
   @puzzle.withdraw(number)
@@ -319,6 +323,8 @@ fn Session.restore(edit self, number: Int) -> List<Text> {
   claim every other, kept in @withdrawn {
     (old @withdrawn).get(other) is some(before) and identical(kept, before)
   }
+
+  claim is_up_to_date(self)
 
   Withdrawal { clue, erased } = @withdrawn.swap_remove(number) else panic("the clue was withdrawn")
   @puzzle.add(number, clue)
