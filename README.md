@@ -92,42 +92,55 @@ addition or restore searches for an answer, and awkward clues can make that much
 neighbors who can't all fit in the street took 0.1 s with 8 houses, 2 s with 12, and 24 s with 14.
 
 ## What's proved
-These hold for every size of puzzle, and every history of additions, withdrawals and restores.
+These hold for every size of puzzle, and every history of additions, withdrawals and restores. A *rule*
+is one plain step, from a clue or from how the grid works.
+
+Clues
 - `add` adds the clue that the checker read, `withdraw` takes back the one that it names, and `restore`
   brings that one back under the same number. Nothing else changes the clues, and only `add` uses up a
   number.
-- `restore` is accepted exactly for the number of a withdrawn clue. A refused command changes nothing.
-- `restore` puts back the marks that the clue's last withdrawal rubbed off, and no others: all of them
-  if it leaves a contradiction, and otherwise those that are within reach.
+- `restore` is accepted exactly for the number of a withdrawn clue.
+- A refused command changes nothing. The three lists of names aren't commands: one that's refused for
+  not matching the others is kept, so that you can mend those.
 - Withdrawing a clue and restoring it straight away leaves the same clues, and the same marks in the
   grid and on the sheet, even during a contradiction. The reasons that are given for them may differ.
+- The program always knows whether the clues have an answer, even if no single step shows it, and
+  blames some exactly when they have none. The blamed clues are current, and can't all be true. Leave
+  any one out, and the rest of them have an answer.
+
+The grid
 - The same clues always give the same marks. So after a withdrawal, the grid is exactly the one that
   the remaining clues give alone.
-- If one of the rules gives a mark from the remaining clues and marks, the grid has it. Every recorded
-  reason is such a rule and never a supposition, and no reasoning is circular.
+- The grid has every mark that the rules give from the current clues. Each mark's reason is a rule and
+  never a supposition, and no reasoning is circular.
 - Every mark in the grid, on the sheet or within reach is true of every answer that fits the clues. So
-  a cell of the grid only gets both a tick and a cross if there's no answer.
-- A hint gives a new mark by one rule from marks that are on the sheet, or if there's no such step, by
-  one supposition. Each step of a supposition is a rule of the grid or of a current clue, and uses
-  only the sheet, the supposed tick and the steps before it. The last one makes a clash.
-- There's a hint whenever the sheet lacks a mark that's within reach, and `mark` puts its mark on the
-  sheet exactly if it's within reach. During a contradiction, neither changes the sheet.
-- While the clues have an answer, the sheet only has marks that are within reach. No command rubs off
-  one that still is, and none that leaves a contradiction rubs off anything.
-- After every command, clues are blamed exactly when the current ones have no answer, even if no
-  single step shows it. The blamed clues haven't been withdrawn, and can't all be true. Leave any one
-  out, and the rest of them have an answer.
-- The steps that are found for a `why` reach the mark, if it's in the grid, or is within reach of clues
-  that have an answer. Each is a rule or a supposition, and uses only marks from the steps before it.
-- The marks that are picked for `+` and `-` are exactly those that came and went since the last lists.
-  Without `--quiet`, those only fall behind the grid during a contradiction.
-- The old helper is sent each addition and withdrawal that the new grid gets, and no others. A restore
-  is sent as an addition. Its crosses are fetched after each one. A difference is noted exactly when
-  they aren't the new grid's, and is never forgotten.
+  a cell of the grid only gets both a tick and a cross if there's no answer. During a contradiction,
+  no mark can be trusted, and the sheet may have some from a clue that has gone.
+- The marks for `+` and `-` are exactly those that came and went since they were last listed. They're
+  worked out after every change, except with `--quiet` or during a contradiction.
+- The old helper gets each addition and withdrawal that the new grid gets, and no others. A restore
+  counts as an addition. The two grids' crosses are compared after each one. A difference is noted
+  exactly when there is one, and is never forgotten.
 
-The proofs start from a clue as the C checker returns it, and stop at the marks and clue numbers that
-are to be put into words. They're about calls that return, so they don't rule out a panic or a search
-that takes too long.
+The sheet, hints and `why`
+- While the clues have an answer, the sheet only has marks that are within reach. No command rubs off
+  one that still is, and a command that leaves a contradiction rubs off nothing.
+- `restore` puts back only marks that the clue's last withdrawal rubbed off: all of them if it leaves a
+  contradiction, and otherwise those that are within reach. The rest are forgotten.
+- A hint gives a new mark by one rule from marks that are on the sheet, or if there's no such step, by
+  one supposition. Each step of a supposition is a rule, and uses only the sheet, the supposed tick and
+  the steps before it. The last one makes a clash.
+- While the clues have an answer, there's a hint whenever the sheet lacks a mark that's within reach,
+  and `mark` accepts exactly the marks that are. During a contradiction, neither changes the sheet.
+- `why` finds steps to any mark that's within reach, or during a contradiction, to any in the grid. Each
+  is a rule or a supposition, and uses only marks from the steps before it.
+
+Where the proofs stop
+- Every rule that the program has is proved right. That it has all the rules that NOTES.md describes
+  is only tested, and "the rules" and "within reach" above go by the ones that it has.
+- Reading lines and printing replies are only tested. So is that `hint`, `mark` and `why` call the
+  proved code, and that the last two give it the mark that you typed.
+- Nothing is proved about a panic, or about how long a reply takes.
 
 ## What's checked as it runs
 - The new grid's crosses are compared with the old helper's after every change, and by `grid`.
