@@ -61,3 +61,44 @@ NOTES.md allows each of these. The inputs follow README.md's names for 3 houses.
   such as `is`, `or` and `%s`, a 3 MB name, and odd numbers for `withdraw` and `restore`.
 - The same clue or file twice, a second list of names, a file that stops before the houses, a link, a
   folder, `- -`, replies through a pipe as lines arrive, and the program piped into itself.
+
+## 2027-01-07, at 46799a1
+I looked where the review above didn't, and found no new bug. The code hasn't changed since then, so its
+bug and its three questions still stand.
+
+### For the owner to decide
+**`why` can be far longer than the hint for the same mark.** NOTES.md says that it "may not be the
+shortest way", and the owner accepted that reading of spare steps, but perhaps without seeing how long
+it gets. With README.md's names for 3 houses:
+
+    add green is with cat or Ben
+    add owl is next to Ann
+    add Ben is with dog
+    why Cy is not in green
+
+That prints 91 lines, with two suppositions about Ann. `hint` gives the same mark in 13 lines, by one
+supposition that needs only the first seven steps of that `why`, which take 20. With 6 houses and nine
+clues, I saw 287 lines and six suppositions where the hint took 13 lines. Of about 10,000 marks with 6
+houses that one supposition gives from the grid, `why` used several for one in five. Every step is
+right, but a pupil may not be able to follow it. Should `why` try supposing the mark's own cell first?
+
+### What I tried, and found right
+- About 1,070 random sessions with 3 to 7 houses, over half of them with 6 or 7, against a new solver
+  that shares no code with the program. That covered `+` and `-`, `mark`, `check`, marks rubbed off and
+  put back, and up to 6 houses, whether there's a contradiction. I didn't check the blame again.
+- Exactly which marks get `=`, going by the clues that `why` had named for each. There were about 137,000
+  of them, and 13,000 came at the end of a contradiction.
+- About 5,700 hints and 5,500 `why`s that suppose. Each step follows and is used, each hint picks the
+  right tick and clash, and none of a `why`'s suppositions can be left out.
+- The time of `why`, `hint`, `mark` and `restore`. With 6 houses none took over 0.15 s. The slowest `why`
+  took 2 to 4 s, with 10 houses and with 20. A search for the slowest `add` with 6 houses reached 0.6 s.
+  Nine patterns of clues, such as a ring of neighbors, took under a second with up to 12 houses.
+- Input far beyond a club's, which is slow, as the owner has accepted. With 50 houses the first `add` took
+  14 s and over 500 MB, and with 80 I stopped it after a minute. With 6 houses and 500 copies of one
+  clue, a contradiction among three others took 6 s.
+- A terminal, with Ctrl-Z and `fg`, Ctrl-C, Ctrl-D and an arrow key, and two minutes of idling. Memory
+  stayed level through 20,000 withdrawals and restores, and ending the program ended the C helper too.
+- Options, a full disk, closed streams, a pipe as a FILE, a file that's cut short or that the output is
+  appended to, starting through a link or the PATH, and a missing main.foreign.
+- No-break spaces, lone CRs, and names that look alike or look like the grid's symbols. A comma or a `#`
+  in a list of names is taken as a name or part of one, so `people Ann, Ben, Cy` names `Ann,`.
