@@ -1,5 +1,5 @@
 import ./old_helper { OldHelper }
-import ./samples { ann, blue, cat, dog, green, owl }
+import ./samples { ann, blue, cat, dog, green, owl, red }
 
 fn Session.say(edit self, line: Str) -> Text {
   (command, rest) = line.cut(' ')
@@ -534,6 +534,63 @@ test "a mark that the end of a contradiction rubs off goes back with the clue th
 
   expect session.say("restore 1") == "Restored clue 1: Ann is not in red"
   expect session.say("restore 3").ends_with("dog\n  Back on the sheet: Ann is not in red")
+}
+
+test "marks come back when clues are restored in the order that they went" {
+  var session = session_after(["add Ann is with dog", "add dog is in red"], is_quiet: true)
+  for line in ["mark Ann is in red", "mark Ann is with dog"] { _ = session.say(line) }
+  expect session.say("withdraw 1") == """
+    Withdrew clue 1: Ann is with dog
+      Rubbed off the sheet: Ann is with dog
+      Rubbed off the sheet: Ann is in red
+    """
+  expect session.say("withdraw 2") == "Withdrew clue 2: dog is in red"
+  expect session.say("restore 1")
+    == "Restored clue 1: Ann is with dog\n  Back on the sheet: Ann is with dog"
+  expect session.say("restore 2")
+    == "Restored clue 2: dog is in red\n  Back on the sheet: Ann is in red"
+  expect session.sheet == Set.of([tick(ann, dog), tick(ann, red)])
+}
+
+test "a clue that was withdrawn during a contradiction comes back with its marks" {
+  var session = session_after(["add Ann is with dog", "mark Ann is with dog"], is_quiet: true)
+  for line in ["add Ben is in red", "add Ben is not in red", "withdraw 1"] { _ = session.say(line) }
+  expect session.say("withdraw 3")
+    == "Withdrew clue 3: Ben is not in red\n  Rubbed off the sheet: Ann is with dog"
+  expect session.say("restore 1")
+    == "Restored clue 1: Ann is with dog\n  Back on the sheet: Ann is with dog"
+  expect session.sheet == Set.of([tick(ann, dog)])
+}
+
+// "Ann is in red" is off the sheet, and waits on clue 2 alone.
+fn session_with_a_waiting_mark() -> Session {
+  var session = session_after(["add Ann is with dog", "add dog is in red"], is_quiet: true)
+  for line in ["mark Ann is in red", "withdraw 1", "withdraw 2"] { _ = session.say(line) }
+  expect session.say("restore 1") == "Restored clue 1: Ann is with dog"
+  session
+}
+
+test "a mark isn't put back by an addition, or by a clue that it doesn't wait on" {
+  var session = session_with_a_waiting_mark()
+  expect session.say("add Ann is in red") == "Added clue 3: Ann is in red"
+  expect session.say("withdraw 3") == "Withdrew clue 3: Ann is in red"
+  expect session.say("restore 3") == "Restored clue 3: Ann is in red"
+  expect session.say("restore 2")
+    == "Restored clue 2: dog is in red\n  Back on the sheet: Ann is in red"
+}
+
+test "a mark that was left off goes back with a restore that leaves a contradiction" {
+  var session = session_with_a_waiting_mark()
+  _ = session.say("add dog is not in red")
+  expect session.say("restore 2") == """
+    Restored clue 2: dog is in red
+    Contradiction! These clues can't all be true:
+      clue 2: dog is in red
+      clue 3: dog is not in red
+      Back on the sheet: Ann is in red
+    """
+  expect session.say("withdraw 3") == "Withdrew clue 3: dog is not in red"
+  expect session.sheet == Set.of([tick(ann, red)])
 }
 
 test "a clue that goes and comes back during a contradiction gives its marks no `=`" {
