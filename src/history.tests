@@ -22,6 +22,9 @@ type User {
   blame: List<Text>? = none,  // The report of the contradiction, while there is one.
   sheet: Set<Mark> = Set(),   // The hints and accepted marks, less those that were rubbed off.
 
+  // Each hint and accepted mark, with the numbers of the clues that there were then.
+  earned: List<(Mark, List<Int>)> = [],
+
   // Each clue that has ever been withdrawn, and the marks that were rubbed off the last time.
   withdrawn: Map<Int, (Clue, Set<Mark>)> = Map(),
 }
@@ -95,6 +98,7 @@ fn User.withdraw(edit self, number: Int) {
   expect listed(reply, "Rubbed off the sheet:") == lost
   @sheet.remove_all(lost)
   @withdrawn[number] = (clue, lost)
+  @check_no_work_is_lost()
 }
 
 fn User.restore(edit self, number: Int) {
@@ -114,6 +118,20 @@ fn User.restore(edit self, number: Int) {
   allowed = if @blame is none { lost.intersection(@reach()) } else { copy lost }
   expect listed(reply[end..], "Back on the sheet:") == allowed.difference(@sheet)
   @sheet.add_all(allowed)
+  @check_no_work_is_lost()
+}
+
+fn User.earn(edit self, mark: Mark) {
+  @sheet.add(mark)
+  @earned.push((mark, @clues.keys()))
+}
+
+// This goes by what's drawn, and not by any rule about which marks go back when.
+fn User.check_no_work_is_lost(edit self) {
+  sheet = drawn(@size, @say("sheet"))
+  for (mark, numbers) in @earned {
+    if numbers.all(number => @clues.has(number)) { expect sheet.has(mark) }
+  }
 }
 
 fn User.be_refused(edit self, number: Int, message: Str) {
@@ -224,13 +242,13 @@ fn User.take_hint(edit self) {
     [:plain(step)] = moves_in(reply, _ => "Hint:") else panic("expected one plain step")
     @check_step(step)
     expect @sheet.has_all(step.needs) and not @sheet.has(step.gives)
-    @sheet.add(step.gives)
+    @earn(step.gives)
   } else if @reach() != @sheet {
     clash = quickest_clash(@fresh, @sheet) else panic("the sheet has a mark that's out of reach")
     [:supposed(supposition)] = moves_in(reply, _ => "Hint:") else panic("expected a supposition")
     expect @sheet.has_all(@check_supposition(supposition)) and supposition.tick == clash.tick
     clash.check(@size, @sheet, supposition.steps.map(step => (step.gives, step.needs)))
-    @sheet.add(supposition.gives)
+    @earn(supposition.gives)
   } else if @sheet.count(mark => mark.is_tick) == 3 * @size {
     expect reply == ["The puzzle is solved!"]
   } else {
@@ -246,7 +264,7 @@ fn User.mark(edit self, mark: Mark) {
     expect reply == report
   } else if @reach().has(mark) {
     expect reply == ["Marked: {mark_text(mark)}"] and answers.all(answer => answer.shows(mark))
-    @sheet.add(mark)
+    @earn(mark)
   } else if @reach().has(mark.opposite()) {
     expect reply == ["Not marked: the clues say otherwise."]
     expect not answers.any(answer => answer.shows(mark))
@@ -377,4 +395,28 @@ fn play(seed: u64, size: Size) {
 test "whatever the history, all that's printed is right" (seed: u64) {
   set_time_limit(120s)
   play(seed, each(1, 2, 3, 4))
+}
+
+// The last clue is false of the others' answer, so it often brings a contradiction.
+test "a full sheet comes back with its clues, however they went" (seed: u64) {
+  set_time_limit(120s)
+  var rng = random.new(seed), user = User.new(3)
+  secret = copy rng.choice(user.answers) else panic("every size has an answer")
+  clues = all_clues(3)
+  for _ in 0..5 {
+    user.add(rng.choice(clues.filter(clue => secret.fits(clue))) else panic("some are true"))
+  }
+
+  user.take_all_hints()
+  full = copy user.sheet
+  var numbers = user.clues.keys()
+  user.add(rng.choice(clues.filter(clue => not secret.fits(clue))) else panic("some are false"))
+  for _ in 0..12 {
+    number = 1 + rng.below(user.last_number)
+    if user.clues.has(number) { user.withdraw(number) } else { user.restore(number) }
+  }
+
+  rng.shuffle(edit numbers)
+  for number in numbers { user.restore(number) }
+  expect drawn(3, user.say("sheet")) == full
 }

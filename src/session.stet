@@ -19,12 +19,16 @@ pub data Refusal { message: Text }
 // A clue that can be restored, and the marks that its last withdrawal rubbed off the sheet.
 data Withdrawal { clue: Clue, erased: Set<Mark> }
 
+// A mark that the pupil made or got as a hint, and the puzzle as it was then.
+data Earned { mark: Mark, puzzle: Puzzle }
+
 pub type Session {
   names: Names,
   is_quiet: Bool,  // Whether to leave out the grid's changes, which give the answer away.
   helper: Helper,
   puzzle: Puzzle,
   sheet: Set<Mark> = Set(),  // The pupil's own marks, and the hints so far.
+  earned: ProofOnly<List<Earned>> = proof_only([]),  // All of those, even if they were rubbed off.
   last_number: Int = 0,  // Numbers are never used again, so that an old one can't name a new clue.
   withdrawn: Map<Int, Withdrawal> = Map(),  // By the clue's number.
   tracker: Tracker,
@@ -41,6 +45,11 @@ pub type Session {
   // While the clues have an answer, the sheet's marks are all within reach of them.
   claim if @puzzle.has_answer() {
     every mark in @sheet { is_within_reach(@puzzle, mark) }
+  }
+
+  // No work is lost: a mark is on the sheet whenever the clues that it was made with are all here.
+  claim every work in @earned {
+    if work.puzzle.is_part_of(@puzzle) { @sheet.has(work.mark) }
   }
 
   // Each number that has been given names a current clue or a withdrawn one, and never both. So a
@@ -127,6 +136,14 @@ pub fn Session.run(edit self, command: Str, rest: Str) -> List<Text> {
       }
     } else {
       fails
+    }
+  }
+
+  // Each new hint or mark counts as earned, and goes on doing so.
+  claim every work in old @earned { @earned.has(work) }
+  claim if command is "hint" | "mark" {
+    every mark in @sheet {
+      (old @sheet).has(mark) or @earned.has(Earned { mark, puzzle: @puzzle })
     }
   }
 
@@ -447,7 +464,7 @@ fn Session.give_hint(edit self) -> List<Text> {
   }
 
   proof reach.step_stays_within_reach(@puzzle, step)
-  @sheet.add(step.gives)
+  @earn(step.gives)
   @explained("Hint:", step)
 }
 
@@ -482,13 +499,23 @@ fn Session.write(edit self, mark: Mark) -> List<Text> {
         or (other == mark and @blamed is none and is_within_reach(@puzzle, mark)))
   }
 
+  // It's earned with these clues, even if it was on the sheet already.
+  claim if @blamed is none and @sheet.has(mark) { @earned.has(Earned { mark, puzzle: @puzzle }) }
+
   if @contradiction() is some(lines) { return lines }
   reached = reach.among(@puzzle, Set.of([mark, mark.opposite()]))
   if reached.has(mark) {
-    @sheet.add(mark)
+    @earn(mark)
     return ["Marked: {@names.mark(mark)}"]
   }
 
   if reached.has(mark.opposite()) { return ["Not marked: the clues say otherwise."] }
   ["Not marked: the hints don't reach that."]
+}
+
+fn Session.earn(edit self, mark: Mark) {
+  proved require is_within_reach(@puzzle, mark)
+
+  @sheet.add(mark)
+  @earned = proof_only(@earned + [Earned { mark, puzzle: @puzzle }])
 }
