@@ -1,10 +1,7 @@
 # Notes
 
 ## Open questions about the spec
-- Should `restore` put back a mark that's no longer within reach? The ticket says that it puts back the
-  marks that the withdrawal rubbed off, but one of them may also have needed a clue that has gone since.
-  That would break rule 5, so such a mark stays off, isn't listed, and is forgotten. To get all the
-  marks back, restore clues in the reverse of the order that they were withdrawn.
+None.
 
 ## Rules that must always hold
 1. After I take a clue back, the grid is exactly what the remaining clues would have made alone.
@@ -21,6 +18,8 @@
 9. Withdrawing a clue and restoring it straight away leaves my clues, grid and sheet exactly as they
    were.
 10. A refused `restore` changes nothing.
+11. Once all the clues that I had when I made a mark, or got it as a hint, are current again, that mark
+    is on my sheet, in whatever order I withdrew and restored them.
 
 ## Other rules that a user would notice
 - Each person has one pet and one house. "Left of" means anywhere to the left, and the "or" in a clue
@@ -53,9 +52,12 @@
   keep one that the grid loses.
 - `restore` brings a withdrawn clue back under its old number, and reports the change as `add` does. It
   refuses a current clue, a number that was never given, and anything but one number.
-- `restore` puts back the marks that the clue's last withdrawal rubbed off: all of them if it leaves a
-  contradiction, and otherwise those that are within reach. Its reply ends with the ones that weren't on
-  the sheet already, even with `--quiet`.
+- Whenever a mark is rubbed off, or a restore leaves it off, it waits on every clue that's withdrawn at
+  that moment, including one that has just gone. Nothing waits on a current clue, and `add` puts nothing
+  back.
+- `restore` puts back the marks that wait on the clue: all of them if it leaves a contradiction, and
+  otherwise those that are within reach. Its reply ends with the ones that weren't on the sheet already,
+  even with `--quiet`.
 - Where there's a choice of reasons, a restored clue counts as the newest. So the next hint, a `why` or
   the set of clues that's blamed may not be the one from before the withdrawal.
 - `why` also traces a mark that's within reach but not in the grid, with no step that it doesn't need:

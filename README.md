@@ -73,7 +73,7 @@ from the clues. The grid never supposes, so the sheet can have more marks than t
 | `people`, `pets`, `houses` and their names | These come first, and have the same length. Houses go from left to right. |
 | `add CLUE` | `A is with B`, `A is not with B`, `A is with B or C`, `A is next to B` or `A is left of B`. You can write `in` for `with`. |
 | `withdraw NUMBER` | Takes a clue back, and rubs off the sheet what's no longer within reach. |
-| `restore NUMBER` | Brings a withdrawn clue back under its old number, with the marks that its last withdrawal rubbed off. Unless that leaves a contradiction, a mark that's no longer within reach stays off. |
+| `restore NUMBER` | Brings a withdrawn clue back under its old number, with the marks that were rubbed off or left off since it went. Unless that leaves a contradiction, a mark that isn't within reach stays off, and waits on the other withdrawn clues. |
 | `clues`, `grid` | Lists the clues, or draws the grid: `O` is a tick, `x` a cross, and `!` both. |
 | `check` | Says whether the clues have exactly one answer, and if so, whether hints solve it. |
 | `why A is [not] with B` | Traces a mark that's within reach back to the clues. |
@@ -125,8 +125,11 @@ The grid
 The sheet, hints and `why`
 - While the clues have an answer, the sheet only has marks that are within reach. No command rubs off
   one that still is, and a command that leaves a contradiction rubs off nothing.
-- `restore` puts back only marks that the clue's last withdrawal rubbed off: all of them if it leaves a
-  contradiction, and otherwise those that are within reach. The rest are forgotten.
+- A mark that you made or got as a hint is on the sheet whenever all the clues that you had then are
+  current, in whatever order they went and came back.
+- A mark that's rubbed off, or that a restore leaves off, waits on every clue that's withdrawn at that
+  moment. `restore` puts back only marks that wait on its clue: all of them if it leaves a contradiction,
+  and otherwise those that are within reach.
 - A hint gives a new mark by one rule from marks that are on the sheet, or if there's no such step, by
   one supposition. Each step of a supposition is a rule, and uses only the sheet, the supposed tick and
   the steps before it. The last one makes a clash.

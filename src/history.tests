@@ -25,8 +25,8 @@ type User {
   // Each hint and accepted mark, with the numbers of the clues that there were then.
   earned: List<(Mark, List<Int>)> = [],
 
-  // Each clue that has ever been withdrawn, and the marks that were rubbed off the last time.
-  withdrawn: Map<Int, (Clue, Set<Mark>)> = Map(),
+  withdrawn: Map<Int, Clue> = Map(),  // Each clue that has ever been withdrawn.
+  waits: Set<(Mark, Int)> = Set(),    // Each mark that waits on a clue, with that clue's number.
 }
 
 fn puzzle_of(size: Size, clues: [Clue]) -> Puzzle {
@@ -97,7 +97,8 @@ fn User.withdraw(edit self, number: Int) {
   lost = if @blame is none { @sheet.difference(@reach()) } else { Set() }
   expect listed(reply, "Rubbed off the sheet:") == lost
   @sheet.remove_all(lost)
-  @withdrawn[number] = (clue, lost)
+  @withdrawn[number] = clue
+  @keep_waiting(lost)
   @check_no_work_is_lost()
 }
 
@@ -108,8 +109,9 @@ fn User.restore(edit self, number: Int) {
 
   if not 1 <= number <= @last_number { return @be_refused(number, "there's no clue {number}") }
 
-  (clue, lost) = copy @withdrawn[number]
-  @clues[number] = clue
+  @clues[number] = @withdrawn[number]
+  lost = Set.of(@waits.keys().filter(wait => wait.1 == number).map(wait => wait.0))
+  @waits.retain(wait => wait.1 != number)
   reply = @say("restore {number}")
   expect reply[0] == "Restored {@numbered(number)}"
   end = reply.size - reply.count(line => line.starts_with("  Back on the sheet: "))
@@ -118,7 +120,14 @@ fn User.restore(edit self, number: Int) {
   allowed = if @blame is none { lost.intersection(@reach()) } else { copy lost }
   expect listed(reply[end..], "Back on the sheet:") == allowed.difference(@sheet)
   @sheet.add_all(allowed)
+  @keep_waiting(lost.difference(@sheet))
   @check_no_work_is_lost()
+}
+
+fn User.keep_waiting(edit self, marks: Set<Mark>) {
+  for number in 1..=@last_number {
+    if not @clues.has(number) { @waits.extend(marks.keys().map(mark => (mark, number))) }
+  }
 }
 
 fn User.earn(edit self, mark: Mark) {

@@ -14,7 +14,7 @@ import ./script { Script }
 // houses NAME...   from left to right
 // add CLUE         add a clue, and give it the next number
 // withdraw NUMBER  take a clue back, with all that relied on it
-// restore NUMBER   bring a withdrawn clue back, with the marks that it took off the sheet
+// restore NUMBER   bring a withdrawn clue back, with the marks that wait on it
 // clues            list the clues
 // grid             draw all that the clues give
 // check            say whether the clues have just one answer, and whether hints solve it

@@ -11,16 +11,11 @@ import ./reach { is_within_reach }
 import ./rules { Rule }
 import ./search
 import ./supposing { is_allowed, unbounded }
+import ./withdrawals { Earned, State, Withdrawal, wait_on_all, waits_on, work_stays_safe }
 import ./wording { Names }
 
 // A line that can't be carried out.
 pub data Refusal { message: Text }
-
-// A clue that can be restored, and the marks that its last withdrawal rubbed off the sheet.
-data Withdrawal { clue: Clue, erased: Set<Mark> }
-
-// A mark that the pupil made or got as a hint, and the puzzle as it was then.
-data Earned { mark: Mark, puzzle: Puzzle }
 
 pub type Session {
   names: Names,
@@ -47,9 +42,9 @@ pub type Session {
     every mark in @sheet { is_within_reach(@puzzle, mark) }
   }
 
-  // No work is lost: a mark is on the sheet whenever the clues that it was made with are all here.
+  // Each mark that was earned is on the sheet, or waits on one of the clues that it was made with.
   claim every work in @earned {
-    if work.puzzle.is_part_of(@puzzle) { @sheet.has(work.mark) }
+    State { puzzle: @puzzle, withdrawn: @withdrawn, sheet: @sheet }.is_safe(work)
   }
 
   // Each number that has been given names a current clue or a withdrawn one, and never both. So a
@@ -65,6 +60,10 @@ pub type Session {
   // A difference between the grids is never forgotten.
   claim every method { @have_grids_differed or not old @have_grids_differed }
 
+spec fn state_of(session: Session) -> State {
+  State { puzzle: session.puzzle, withdrawn: session.withdrawn, sheet: session.sheet }
+}
+
 spec fn is_up_to_date(session: Session) -> Bool {
   session.is_quiet or session.blamed is not none or every mark: Mark {
     session.tracker.listed.has(mark) == session.puzzle.grid.has(mark)
@@ -78,6 +77,13 @@ pub proof fn sheet_is_true(session: Session, answer: Answer) {
   claim every mark in session.sheet { answer.shows(mark) }
 
   reach.marks_within_reach_are_true(session.puzzle, answer)
+}
+
+// A mark is on the sheet whenever the clues that it was made with are all current.
+pub proof fn no_work_is_lost(session: Session) {
+  claim every work in session.earned {
+    if work.puzzle.is_part_of(session.puzzle) { session.sheet.has(work.mark) }
+  }
 }
 
 pub fn Session.new(take names: Names, is_quiet: Bool = false) -> Session {
@@ -115,24 +121,32 @@ pub fn Session.run(edit self, command: Str, rest: Str) -> List<Text> {
     @puzzle.clues.has(number) != (command == "withdraw" and rest.to_int() == number)
   }
 
-  // The clue is kept with the marks that were rubbed off, and nothing else changes those.
+  // A withdrawn clue is kept as it was.
   claim every number, kept in @withdrawn {
-    if (old @withdrawn).get(number) is some(before) {
-      identical(kept, before)
-    } else {
-      (old @puzzle.clues).get(number) == kept.clue and every mark: Mark {
-        kept.erased.has(mark) == ((old @sheet).has(mark) and not @sheet.has(mark))
-      }
+    (old @withdrawn).get(number)?.clue == kept.clue or (old @puzzle.clues).get(number) == kept.clue
+  }
+
+  // A mark that's rubbed off, or that a restore leaves off, waits on every withdrawn clue from then
+  // on. No other mark does.
+  claim every number, kept in @withdrawn {
+    every mark: Mark {
+      kept.waiting.has(mark)
+        == (waits_on(old @withdrawn, number, mark)
+          or (not @sheet.has(mark)
+            and ((old @sheet).has(mark)
+              or (command == "restore"
+                and rest.to_int() is some(restored)
+                and waits_on(old @withdrawn, restored, mark)))))
     }
   }
 
-  // `restore` brings back the clue that it names, with those of its marks that may be on the sheet.
+  // `restore` brings back the clue that it names, with the marks that wait on it and may go back.
   claim if command == "restore" {
     if rest.to_int() is some(number) and (old @withdrawn).get(number) is some(kept) {
       succeeds and @puzzle.clues.get(number) == kept.clue and every mark: Mark {
         @sheet.has(mark)
           == ((old @sheet).has(mark)
-            or (kept.erased.has(mark) and (@blamed is not none or is_within_reach(@puzzle, mark))))
+            or (kept.waiting.has(mark) and (@blamed is not none or is_within_reach(@puzzle, mark))))
       }
     } else {
       fails
@@ -217,7 +231,7 @@ pub fn restoring_undoes_a_withdrawal(edit session: Session, number: Str) {
   spec current = number.to_int() else 0
   prove (old session.puzzle.clues).has(current) and not (old session.withdrawn).has(current)
   prove between.withdrawn.has(current)
-  spec erased = between.withdrawn[current].erased
+  spec erased = between.withdrawn[current].waiting
   prove every mark: Mark {
     (old session.sheet).has(mark) == (between.sheet.has(mark) or erased.has(mark))
   }
@@ -289,6 +303,18 @@ fn Session.add(edit self, clue: Clue) -> List<Text> {
 }
 
 fn Session.withdraw(edit self, number: Int) -> List<Text> {
+  claim every other: Int {
+    other == number or @puzzle.clues.get(other) == (old @puzzle.clues).get(other)
+  }
+
+  var lines: List<Text> = ["Withdrew {@numbered(number)}"]
+  erased = @take_back(number)
+  @helper.withdraw(number)
+  lines + @report_change() + @labeled("Rubbed off the sheet:", erased.keys())
+}
+
+// Returns the marks that were rubbed off.
+fn Session.take_back(edit self, number: Int) -> Set<Mark> {
   claim not @puzzle.clues.has(number)
   claim every other: Int {
     other == number or @puzzle.clues.get(other) == (old @puzzle.clues).get(other)
@@ -299,63 +325,86 @@ fn Session.withdraw(edit self, number: Int) -> List<Text> {
       == ((old @sheet).has(mark) and (@blamed is not none or is_within_reach(@puzzle, mark)))
   }
 
-  claim @withdrawn.get(number) is some(kept)
-    and (old @puzzle.clues).get(number) == kept.clue
-    and every mark: Mark {
-      kept.erased.has(mark) == ((old @sheet).has(mark) and not @sheet.has(mark))
-    }
-
+  claim @withdrawn.get(number) is some(kept) and (old @puzzle.clues).get(number) == kept.clue
   claim every other, kept in @withdrawn {
-    other == number or ((old @withdrawn).get(other) is some(before) and identical(kept, before))
+    other == number or (old @withdrawn).get(other)?.clue == kept.clue
   }
 
-  claim is_up_to_date(self)
+  claim every other, kept in @withdrawn {
+    every mark: Mark {
+      kept.waiting.has(mark)
+        == (waits_on(old @withdrawn, other, mark)
+          or ((old @sheet).has(mark) and not @sheet.has(mark)))
+    }
+  }
 
-  var lines: List<Text> = ["Withdrew {@numbered(number)}"]
   clue = @puzzle.clues[number]
   @puzzle.withdraw(number)
-  @helper.withdraw(number)
   if @blamed is not none { @blamed = conflict.find(@puzzle) }
 
   // Nothing is rubbed off during a contradiction. The withdrawal that ends it catches up.
   erased = if @blamed is none { @sheet.difference(reach.among(@puzzle, @sheet)) } else { Set() }
   @sheet.remove_all(erased)
-  @withdrawn[number] = Withdrawal { clue, erased }
-  lines + @report_change() + @labeled("Rubbed off the sheet:", erased.keys())
+  @withdrawn[number] = Withdrawal { clue, waiting: Set() }
+  wait_on_all(edit @withdrawn, erased)
+  spec after = State { puzzle: @puzzle, withdrawn: @withdrawn, sheet: @sheet }
+  proof work_stays_safe(@earned, state_of(old self), after)
+  erased
 }
 
 fn Session.restore(edit self, number: Int) -> List<Text> {
+  claim every other: Int {
+    other == number or @puzzle.clues.get(other) == (old @puzzle.clues).get(other)
+  }
+
+  returned = @bring_back(number)
+  @helper.add(number, @puzzle.clues[number])
+  var lines: List<Text> = ["Restored {@numbered(number)}"]
+  lines + @report_change() + @labeled("Back on the sheet:", returned.keys())
+}
+
+// Returns the marks that went back on the sheet.
+fn Session.bring_back(edit self, number: Int) -> Set<Mark> {
   claim (old @withdrawn).get(number) is some(kept)
     and @puzzle.clues.get(number) == kept.clue
     and every mark: Mark {
       @sheet.has(mark)
         == ((old @sheet).has(mark)
-          or (kept.erased.has(mark) and (@blamed is not none or is_within_reach(@puzzle, mark))))
+          or (kept.waiting.has(mark) and (@blamed is not none or is_within_reach(@puzzle, mark))))
     }
 
   claim every other: Int {
     other == number or @puzzle.clues.get(other) == (old @puzzle.clues).get(other)
   }
 
+  claim every other, kept in @withdrawn { (old @withdrawn).get(other)?.clue == kept.clue }
   claim every other, kept in @withdrawn {
-    (old @withdrawn).get(other) is some(before) and identical(kept, before)
+    every mark: Mark {
+      kept.waiting.has(mark)
+        == (waits_on(old @withdrawn, other, mark)
+          or (waits_on(old @withdrawn, number, mark) and not @sheet.has(mark)))
+    }
   }
 
-  claim is_up_to_date(self)
-
-  Withdrawal { clue, erased } = @withdrawn.swap_remove(number) else panic("the clue was withdrawn")
+  Withdrawal { clue, waiting } = @withdrawn.swap_remove(number) else panic("the clue was withdrawn")
   @puzzle.add(number, clue)
   proof reach.more_clues_reach_further(old @puzzle, @puzzle)
-  @helper.add(number, clue)
   @blamed = conflict.find(@puzzle)
 
-  // A mark may also have needed a clue that has gone since, and then it stays off. During a
+  // A mark may also need a clue that's still withdrawn, and then it goes on waiting. During a
   // contradiction they all go back, and the withdrawal that ends it catches up.
-  missing = erased.difference(@sheet)
+  missing = waiting.difference(@sheet)
   returning = if @blamed is none { reach.among(@puzzle, missing) } else { missing }
   @sheet.add_all(returning)
-  var lines: List<Text> = ["Restored {@numbered(number)}"]
-  lines + @report_change() + @labeled("Back on the sheet:", returning.keys())
+  left_off = waiting.difference(@sheet)
+  prove every mark: Mark {
+    left_off.has(mark) == (waits_on(old @withdrawn, number, mark) and not @sheet.has(mark))
+  }
+
+  wait_on_all(edit @withdrawn, left_off)
+  spec after = State { puzzle: @puzzle, withdrawn: @withdrawn, sheet: @sheet }
+  proof work_stays_safe(@earned, state_of(old self), after)
+  returning
 }
 
 fn Session.numbered(self, number: Int) -> Text {
@@ -367,6 +416,8 @@ fn Session.labeled(self, label: Str, marks: [Mark]) -> List<Text> {
 }
 
 fn Session.report_change(edit self) -> List<Text> {
+  claim is_up_to_date(self)
+
   differences = @compare_grids()
 
   // Almost anything follows from a contradiction, so changes aren't listed until it's gone.

@@ -483,15 +483,15 @@ test "a mark that's on the sheet again isn't listed as back" {
   expect session.sheet == Set.of([tick(ann, dog), cross(ann, cat)])
 }
 
-test "only a clue's last withdrawal counts" {
+test "a mark that's rubbed off also waits on a clue that went before" {
   mark = "Ann is not in red"
   var session = session_after(["add {mark}", "mark {mark}", "withdraw 1"], is_quiet: true)
   expect session.say("restore 1") == "Restored clue 1: {mark}\n  Back on the sheet: {mark}"
   _ = session.say("add {mark}")
   expect session.say("withdraw 1") == "Withdrew clue 1: {mark}"
   expect session.say("withdraw 2") == "Withdrew clue 2: {mark}\n  Rubbed off the sheet: {mark}"
-  expect session.say("restore 1") == "Restored clue 1: {mark}"
-  expect session.say("restore 2") == "Restored clue 2: {mark}\n  Back on the sheet: {mark}"
+  expect session.say("restore 1") == "Restored clue 1: {mark}\n  Back on the sheet: {mark}"
+  expect session.say("restore 2") == "Restored clue 2: {mark}"
 }
 
 test "the marks go back even if that leaves a contradiction" {
@@ -513,7 +513,7 @@ test "the marks go back even if that leaves a contradiction" {
 }
 
 // With the dog in blue, "Ann is in red" would be false of every answer.
-test "a mark that also needed a clue that has gone since stays off the sheet" {
+test "a mark that also needed a clue that has gone since stays off until that's back" {
   var session = session_after(["add Ann is with dog", "add dog is in red"], is_quiet: true)
   for line in ["mark Ann is with dog", "mark Ann is in red", "withdraw 1", "withdraw 2"] {
     _ = session.say(line)
@@ -522,8 +522,9 @@ test "a mark that also needed a clue that has gone since stays off the sheet" {
   if each(false, true) { _ = session.say("add dog is in blue") }
   expect session.say("restore 1")
     == "Restored clue 1: Ann is with dog\n  Back on the sheet: Ann is with dog"
-  _ = session.say("restore 2")
   expect session.sheet == Set.of([tick(ann, dog)])
+  _ = session.say("restore 2")
+  expect session.sheet == Set.of([tick(ann, dog), tick(ann, red)])
 }
 
 test "a mark that the end of a contradiction rubs off goes back with the clue that ended it" {
@@ -532,7 +533,6 @@ test "a mark that the end of a contradiction rubs off goes back with the clue th
     _ = session.say(line)
   }
 
-  expect session.say("restore 1") == "Restored clue 1: Ann is not in red"
   expect session.say("restore 3").ends_with("dog\n  Back on the sheet: Ann is not in red")
 }
 

@@ -45,16 +45,18 @@ for size in 5 8 12; do
   tail -n "$grid_lines" churned > churned_grid
   tail -n "$grid_lines" fresh | diff churned_grid -
 
-  # With a full sheet, withdrawing those clues and restoring them in reverse brings everything back.
+  # With a full sheet, withdrawing those clues and restoring them in either order brings everything back.
   sed -n 's/^clue [0-9]*:/add/p' churned > kept
   count=$(wc -l < kept)
   yes hint | head -n $((3 * size * size)) >> kept
   printf 'clues\ngrid\nsheet\n' > look
-  { seq -f 'withdraw %g' "$count"; seq -f 'restore %g' "$count" -1 1; } > there_and_back
   state_lines=$((count + 2 * grid_lines - 1))
   "$PROGRAM" names kept look > before
-  "$PROGRAM" names kept there_and_back look > after
-  grep -q '^  Back on the sheet: ' after
   tail -n "$state_lines" before > state
-  tail -n "$state_lines" after | diff state -
+  for order in "$(seq "$count" -1 1)" "$(seq "$count")"; do
+    { seq -f 'withdraw %g' "$count"; printf 'restore %s\n' $order; } > there_and_back
+    "$PROGRAM" names kept there_and_back look > after
+    grep -q '^  Back on the sheet: ' after
+    tail -n "$state_lines" after | diff state -
+  done
 done
