@@ -619,3 +619,25 @@ test "but a mark gets one if it also relied on a clue that's still withdrawn" {
       = Cy is not in blue
     """
 }
+
+test "the sheet warns of a contradiction, even when quiet, and why doesn't" {
+  var session =
+    session_after(["add Ann is with dog", "mark Ann is with dog"], is_quiet: each(true, false))
+
+  for line in ["add Ben is in red", "add Ben is not in red", "withdraw 1"] { _ = session.say(line) }
+  expect session.say("sheet") == """
+         red  green  blue  |  dog  cat  owl
+    Ann  .    .      .     |  O    .    .
+    Ben  .    .      .     |  .    .    .
+    Cy   .    .      .     |  .    .    .
+
+    dog  .    .      .
+    cat  .    .      .
+    owl  .    .      .
+    Contradiction! These clues can't all be true:
+      clue 2: Ben is in red
+      clue 3: Ben is not in red
+    """
+  expect session.say("why Ben is in red")
+    == "Step 1: Ben is in red\n  reason: clue 2: Ben is in red"
+}
