@@ -59,6 +59,15 @@ fn User.say(edit self, line: Str) -> List<Text> {
   reply
 }
 
+// For a command that shows marks or speaks for the clues. Its reply has to name the clues behind a
+// contradiction exactly when there is one. Only `why` is let off.
+fn User.consult(edit self, line: Str) -> List<Text> {
+  reply = @say(line)
+  start = reply.find_where(printed => printed.starts_with("Contradiction!")) else reply.size
+  expect reply[start..].filter(printed => printed != "The old helper agrees.") == (@blame else [])
+  reply
+}
+
 fn User.answer_count(self, clues: [Clue]) -> Int {
   @answers.count(answer => clues.all(clue => answer.fits(clue)))
 }
@@ -137,7 +146,7 @@ fn User.earn(edit self, mark: Mark) {
 
 // This goes by what's drawn, and not by any rule about which marks go back when.
 fn User.check_no_work_is_lost(edit self) {
-  sheet = drawn(@size, @say("sheet"))
+  sheet = drawn(@size, @consult("sheet"))
   for (mark, numbers) in @earned {
     if numbers.all(number => @clues.has(number)) { expect sheet.has(mark) }
   }
@@ -154,8 +163,10 @@ fn User.withdraw_and_restore(edit self, number: Int) {
   expect @clues_grid_and_sheet() == before
 }
 
+// This leaves out the blame, since a restored clue counts as the newest.
 fn User.clues_grid_and_sheet(edit self) -> (List<Text>, Set<Mark>, List<Text>) {
-  (@say("clues"), drawn(@size, @say("grid")), @say("sheet"))
+  sheet = @consult("sheet")
+  (@say("clues"), drawn(@size, @consult("grid")), sheet[..2 * @size + 2])
 }
 
 fn User.read_change(edit self, lines: [Text]) {
@@ -244,7 +255,7 @@ fn User.take_all_hints(edit self) {
 }
 
 fn User.take_hint(edit self) {
-  reply = @say("hint")
+  reply = @consult("hint")
   if @blame is some(report) {
     expect reply == report
   } else if not round_after(@fresh.grid.rules, @sheet).is_empty() {
@@ -267,7 +278,7 @@ fn User.take_hint(edit self) {
 
 // A reply may only speak for the clues if all of their answers bear it out. Hints can reach less.
 fn User.mark(edit self, mark: Mark) {
-  reply = @say("mark {mark_text(mark)}")
+  reply = @consult("mark {mark_text(mark)}")
   answers = @answers.filter(answer => @clues.all((_, clue) => answer.fits(clue)))
   if @blame is some(report) {
     expect reply == report
@@ -315,14 +326,15 @@ fn User.look(edit self) {
   clues = @clues.keys().sorted().map(number => @numbered(number))
   expect @say("clues") == if clues.is_empty() { ["There are no clues."] } else { clues }
 
-  expect drawn(@size, @say("sheet")) == @sheet
+  sheet = @consult("sheet")
+  expect drawn(@size, sheet) == @sheet and sheet[2 * @size + 2..] == (@blame else [])
   expect @blame is not none or @reach().has_all(@sheet)
 
-  drawing = @say("grid")
+  drawing = @consult("grid")
   expect drawn(@size, drawing) == @fresh_grid()
   expect drawing[2 * @size + 2..] == (@blame else []) + ["The old helper agrees."]
 
-  expect @say("check") == (@blame else @verdict())
+  expect @consult("check") == (@blame else @verdict())
 }
 
 fn User.verdict(edit self) -> List<Text> {
