@@ -79,7 +79,7 @@ from the clues. The grid never supposes, so the sheet can have more marks than t
 | `why A is [not] with B` | Traces a mark that's within reach back to the clues. |
 | `hint` | Puts one more mark on the pupil's sheet, and says why. |
 | `mark A is [not] with B` | Puts the pupil's own mark on the sheet, if it's within reach. |
-| `sheet` | Draws the pupil's sheet. |
+| `sheet` | Draws the pupil's sheet. During a contradiction, it then names the blamed clues, as `grid` does, even with `--quiet`. |
 
 It exits with 1 if a line was refused, 2 if input couldn't be read or an option is wrong, 3 if output
 was lost, and 4 if the two grids ever differed. A 2 or a 3 ends the run at once. Otherwise 4 comes
@@ -154,9 +154,9 @@ Where the proofs stop
 ## What's only tested
 - Everything that's printed. Random histories with 1 to 4 houses are read back as a user would read
   them, and held to a fresh grid, a slow solver and brute force. That covers the lists of changes, the
-  blame, the order of the clues, the marks that are listed as rubbed off or back, the drawings,
-  `--quiet`, the replies to `mark`, why a `restore` is refused, and the reason and marks in each hint
-  and `why`.
+  blame, the order of the clues, the marks that are listed as rubbed off or back, the drawings and
+  their warnings, `--quiet`, the replies to `mark`, why a `restore` is refused, and the reason and marks
+  in each hint and `why`.
 - Which tick a hint supposes, which clash it shows, the order of its steps, and that it adds only one
   mark to the sheet.
 - Which marks get `=`, and that a supposition or a `why` has no step that it doesn't need.

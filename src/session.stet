@@ -210,7 +210,7 @@ pub fn Session.run(edit self, command: Str, rest: Str) -> List<Text> {
     ("why", _) => @justify(@checked_mark(rest))
     ("hint", "") => @give_hint()
     ("mark", _) => @write(@checked_mark(rest))
-    ("sheet", "") => @names.grid(@sheet)
+    ("sheet", "") => @draw(@sheet)
     else => fail Refusal {
       message: "expected add CLUE, withdraw NUMBER, restore NUMBER, why MARK, mark MARK, hint, sheet, grid, clues or check",
     }
@@ -452,9 +452,13 @@ fn Session.list_clues(self) -> List<Text> {
   @puzzle.clues.keys().sorted().map(number => @numbered(number))
 }
 
+// No mark can be trusted during a contradiction, so every drawing then ends with the warning.
+fn Session.draw(self, marks: Set<Mark>) -> List<Text> {
+  @names.grid(marks) + (@contradiction() else [])
+}
+
 fn Session.draw_grid(edit self) -> List<Text> {
-  var drawing = @names.grid(@puzzle.grid.marks())
-  if @contradiction() is some(lines) { drawing += lines }
+  drawing = @draw(@puzzle.grid.marks())
   differences = @compare_grids()
   if differences.is_empty() { drawing + ["The old helper agrees."] } else { drawing + differences }
 }
