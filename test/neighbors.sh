@@ -42,3 +42,48 @@ houses h1 h2 h3 h4 h5 h6 h7 h8 h9 h10
 $(sed 's/^/add /' pairs)
 END
 awk '{ print "Added clue " NR ": " $0 }' pairs | diff - out
+
+# Draws a street in which each person lives next to a different pet, or with it. The clues come in
+# any order, and either way round. The last line says whether they have an answer.
+street() {
+  awk -v seed="$1" '
+  function pick(n) { return 1 + int(rand() * n) }
+  function shuffle(items, count,    at, other, item) {
+    for (at = count; at > 1; at--) {
+      other = pick(at); item = items[at]; items[at] = items[other]; items[other] = item
+    }
+  }
+  function names(list, letter, items,    at) {
+    for (at = 1; at <= size; at++) { items[at] = letter at; list = list " " items[at] }
+    print list
+    shuffle(items, size)
+  }
+  function link(a, words, b) { clues[++count] = pick(2) == 1 ? a words b : b words a }
+  BEGIN {
+    srand(seed); size = 9 + seed % 2; form = int(seed / 2) % 4
+    names("people", "p", people); names("pets", "a", pets); names("houses", "h", houses)
+
+    # Some live with their pets: nobody, a few anywhere, two in given houses, or one who has a choice.
+    at_home = form == 0 ? 0 : form == 1 ? pick(4) : form == 2 ? 2 : 1
+    for (at = 1; at <= size; at++) {
+      if (at > at_home) link(people[at], " is next to ", pets[at])
+      else if (form == 3) clues[++count] = people[at] " is with " pets[at] " or " houses[at]
+      else link(people[at], " is with ", pets[at])
+      if (form == 2 && at <= at_home) { link(people[at], " is with ", houses[at]); taken[houses[at]] }
+    }
+    shuffle(clues, count)
+    for (at = 1; at <= count; at++) print "add", clues[at]
+
+    # Neighbors fill the other houses two at a time. Whoever has a choice can be a neighbor too.
+    odd = form == 3 ? 0 : (size - at_home) % 2
+    if (form == 2) for (at = 1; at <= size; at++) if (("h" at) in taken) { odd += free % 2; free = 0 } else free++
+    print odd ? "# no answer" : "# an answer"
+  }'
+}
+
+for seed in $(seq 32); do
+  street "$seed" > clues
+  run < clues || { echo "too slow:"; cat clues; exit 1; }
+  if grep -q '^Contradiction!' out; then echo '# no answer'; else echo '# an answer'; fi > found
+  tail -n 1 clues | diff - found || { cat clues; exit 1; }
+done
