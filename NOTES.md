@@ -67,6 +67,8 @@ None.
 - If the clues have exactly one answer, `check` also says whether hints solve it without supposing, by
   supposing or not at all, whatever is on the sheet.
 - With 6 houses, an ordinary puzzle gets each reply within a second.
+- With 9 or 10 houses, putting each person next to a different pet takes a few seconds at most, in any
+  order, and so does giving the tenth a choice between their pet and a house.
 - A clue that causes a contradiction is kept. One set of clues is blamed at a time. Leave any one of
   them out, and the rest of that set can all be true.
 - During a contradiction, there are no hints, nothing can be marked, and the grid's changes aren't

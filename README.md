@@ -162,9 +162,11 @@ Where the proofs stop
 - Which marks get `=`, and that a supposition or a `why` has no step that it doesn't need.
 - Whether `check` says one answer or more. The count is compared with brute force for up to 5 houses.
   Its line about hints is compared with the slow solver for up to 4.
-- That replies come within a second with 6 houses, on one puzzle.
+- That replies come within a second with 6 houses, on one puzzle, and that a street of pairs of neighbors
+  takes under five seconds with 9 or 10.
 - That the search spots every crowd with too few choices, such as three people with two pets between
-  them. Only its speed depends on that.
+  them, and neighbors who can't be shared between the odd houses and the even ones. Only its speed
+  depends on that.
 - That the rules give every mark that the old helper's do.
 - All of the C code, reading lines, and the exit codes. The tests reach 4 by faking a wrong reply from
   the old helper, since the real one has never disagreed.

@@ -3,6 +3,7 @@
 import ./crowding { is_overcrowded }
 import ./marks { Clue, Kind, Thing, cross, things }
 import ./meaning { Answer }
+import ./parity { is_lopsided }
 import ./puzzle { Puzzle, a_clash_has_no_answer, full_grid_has_an_answer, marks_are_true }
 import ./solution { has_no_choice, has_no_choices }
 
@@ -15,8 +16,7 @@ pub fn count_answers(edit puzzle: Puzzle, enough: Int) -> Int {
   claim result >= 0
   claim if enough > 0 { (result > 0) == (old puzzle).has_answer() }
 
-  proof a_clash_has_no_answer(puzzle)
-  if puzzle.has_clash() or is_overcrowded(puzzle) { return 0 }
+  if is_dead_end(puzzle) { return 0 }
 
   // A question gains weight for each clue about it, and for each dead end that it leads to.
   // Otherwise a contradiction among a few pets would be found again for every arrangement of the
@@ -27,6 +27,14 @@ pub fn count_answers(edit puzzle: Puzzle, enough: Int) -> Int {
   }
 
   count_by_guessing(edit puzzle, enough, edit weights)
+}
+
+// Whether it's plain, without guessing, that there's no answer.
+fn is_dead_end(puzzle: Puzzle) -> Bool {
+  claim if result { not puzzle.has_answer() } else { not puzzle.has_clash() }
+
+  proof a_clash_has_no_answer(puzzle)
+  puzzle.has_clash() or is_overcrowded(puzzle) or is_lopsided(puzzle)
 }
 
 // Each guess is added as a clue, under a number below those in use, and is then withdrawn.
@@ -79,7 +87,7 @@ fn count_by_guessing(edit puzzle: Puzzle, enough: Int, edit weights: Map<Questio
       marks_are_true(puzzle, answer)
     }
 
-    if puzzle.has_clash() or is_overcrowded(puzzle) {
+    if is_dead_end(puzzle) {
       weights.increment(question)
     } else {
       found += count_by_guessing(edit puzzle, enough - found, edit weights)
