@@ -43,6 +43,37 @@ $(sed 's/^/add /' pairs)
 END
 awk '{ print "Added clue " NR ": " $0 }' pairs | diff - out
 
+# The odd and even houses add up here, but taking h4 and h7 leaves two gaps of three. Only six
+# pairs of neighbors fit, so seven are blamed.
+names='people p1 p2 p3 p4 p5 p6 p7 p8 p9 p10
+pets a1 a2 a3 a4 a5 a6 a7 a8 a9 a10
+houses h1 h2 h3 h4 h5 h6 h7 h8 h9 h10'
+run <<END
+$names
+$(seq 8 | sed 's/.*/add p& is next to a&/')
+add p9 is with a9
+add p10 is with a10
+add p9 is in h4
+add p10 is in h7
+END
+test "$(grep -c '^  clue ' out)" = 11
+
+# In this order, an early guess leaves a gap like that.
+run <<END
+$names
+add p3 is next to a3
+add a9 is next to p6
+add p7 is next to a10
+add p10 is next to a5
+add p1 is with a6 or h7
+add a8 is next to p4
+add a4 is next to p9
+add p5 is next to a2
+add p8 is next to a1
+add a7 is next to p2
+END
+test "$(grep -c '^Added clue ' out)" = "$(wc -l < out)"
+
 # Draws a street in which each person lives next to a different pet, or with it. The clues come in
 # any order, and either way round. The last line says whether they have an answer.
 street() {
