@@ -165,8 +165,8 @@ Where the proofs stop
 - That replies come within a second with 6 houses, on one puzzle, and that a street of pairs of neighbors
   takes under five seconds with 9 or 10.
 - That the search spots every crowd with too few choices, such as three people with two pets between
-  them, and neighbors who can't be shared between the odd houses and the even ones. Only its speed
-  depends on that.
+  them, neighbors who can't be shared between the odd houses and the even ones, and pairs of neighbors
+  who don't fit the gaps in the street. Only its speed depends on those.
 - That the rules give every mark that the old helper's do.
 - All of the C code, reading lines, and the exit codes. The tests reach 4 by faking a wrong reply from
   the old helper, since the real one has never disagreed.

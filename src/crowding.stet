@@ -8,7 +8,12 @@ pub fn is_overcrowded(puzzle: Puzzle) -> Bool {
   claim if result { not puzzle.has_answer() }
 
   for (kind, partner_kind) in [(Kind.person, Kind.pet), (:person, :house), (:pet, :house)] {
-    crowd = find_crowd(puzzle, kind, partner_kind) else continue
+    partners = things(partner_kind, puzzle.size)
+    crowd = find_crowd(Map.of(things(kind, puzzle.size), thing => {
+      (thing, partners.filter(partner => not puzzle.grid.has(cross(thing, partner))))
+    }))
+
+    if crowd.is_empty() { continue }
     if not has_too_few_choices(puzzle, crowd, kind, partner_kind) { panic("a crowd doesn't fit") }
     return true
   }
@@ -34,34 +39,32 @@ fn has_too_few_choices(puzzle: Puzzle, crowd: Set<Thing>, kind: Kind, partner_ki
   choices.size < members.size
 }
 
-// Tries to give each thing of `kind` a partner of its own. If one is left out, the crowd is that
-// thing and all those that were asked to make way for it.
-fn find_crowd(puzzle: Puzzle, kind: Kind, partner_kind: Kind) -> Set<Thing>? {
-  var holders = Map<Thing, Thing>()
-  for thing in things(kind, puzzle.size) {
-    var asked = Set<Thing>()
-    if not find_partner(puzzle, thing, partner_kind, edit holders, edit asked) { return asked }
+// Tries to give each member a partner of its own, from its choices. The crowd is all those that are
+// left out, and those that were asked to make way for them. It's empty if everyone fits.
+pub fn find_crowd<T: Key + Copy + Owned>(choices: Map<T, List<T>>) -> Set<T> {
+  var holders = Map<T, T>(), crowd = Set<T>()
+  for member, _ in choices {
+    var asked = Set<T>()
+    if not find_partner(choices, member, edit holders, edit asked) { crowd.add_all(asked) }
   }
 
-  none
+  crowd
 }
 
 // Takes a partner that's free, or whose holder can find another. `holders` is keyed by partner.
-fn find_partner(
-  puzzle: Puzzle,
-  thing: Thing,
-  kind: Kind,
-  edit holders: Map<Thing, Thing>,
-  edit asked: Set<Thing>,
+fn find_partner<T: Key + Copy + Owned>(
+  choices: Map<T, List<T>>,
+  member: T,
+  edit holders: Map<T, T>,
+  edit asked: Set<T>,
 ) -> Bool {
-  if not asked.add(thing) { return false }
-  for partner in things(kind, puzzle.size) {
-    if puzzle.grid.has(cross(thing, partner)) { continue }
+  if not asked.add(member) { return false }
+  for partner in choices[member] {
     if holders.get(partner) is some(holder) {
-      if not find_partner(puzzle, holder, kind, edit holders, edit asked) { continue }
+      if not find_partner(choices, holder, edit holders, edit asked) { continue }
     }
 
-    holders[partner] = thing
+    holders[partner] = member
     return true
   }
 

@@ -1,6 +1,6 @@
 // Spots clues that can't share the street out between its odd houses and its even ones, as when
 // nine people each live next to a different pet. Guessing only finds that by trying every order.
-import ./marks { Kind, Mark, Thing, cross, things, tick }
+import ./marks { Kind, Mark, Thing, things, tick }
 import ./meaning { Answer }
 import ./puzzle { Puzzle, marks_are_true }
 
@@ -149,31 +149,12 @@ fn links_in(puzzle: Puzzle) -> List<Link> {
   // Whatever can only be on one side is linked to the first house, and so is every house.
   b = Thing { kind: :house, index: 0 }
   for a in Kind.all.flat_map(kind => things(kind, puzzle.size)) {
-    homes = possible_homes(puzzle, a)
+    homes = puzzle.possible_homes(a)
     if homes.all(home => home.index % 2 == 0) { links.push(Link { a, b, is_same_side: true }) }
     if homes.all(home => home.index % 2 == 1) { links.push(Link { a, b, is_same_side: false }) }
   }
 
   links
-}
-
-fn possible_homes(puzzle: Puzzle, thing: Thing) -> List<Thing> {
-  claim every answer: Answer {
-    if answer.solves(puzzle.size, puzzle.clues) and thing.index < puzzle.size {
-      any house in result { house.index == answer.home(thing) }
-    }
-  }
-
-  prove every answer: Answer {
-    if answer.solves(puzzle.size, puzzle.clues) and thing.index < puzzle.size {
-      not puzzle.grid.has(cross(thing, answer.housemate(thing, :house)))
-    }
-  } by {
-    marks_are_true(puzzle, answer)
-  }
-
-  if thing.kind == :house { return [thing] }
-  things(:house, puzzle.size).filter(house => not puzzle.grid.has(cross(thing, house)))
 }
 
 // The things on the even side are one part of a group, and some from outside it.

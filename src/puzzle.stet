@@ -1,5 +1,5 @@
 // A puzzle's clues, and the grid that follows from them.
-import ./marks { Clue, Mark }
+import ./marks { Clue, Mark, Thing, cross, things }
 import ./meaning { Answer }
 import ./rules
 import ./solution { has_no_choices }
@@ -45,6 +45,26 @@ pub fn Puzzle.new(size: Size) -> Puzzle {
 // Whether some cell has both a tick and a cross. The grid goes on following its rules even then, so
 // that it still depends on nothing but the clues.
 pub fn Puzzle.has_clash(self) -> Bool { @grid.trail.clash() is not none }
+
+// The houses that aren't crossed out for it. A house is its own home.
+pub fn Puzzle.possible_homes(self, thing: Thing) -> List<Thing> {
+  claim every answer: Answer {
+    if answer.solves(@size, @clues) and thing.index < @size {
+      any house in result { house.index == answer.home(thing) }
+    }
+  }
+
+  prove every answer: Answer {
+    if answer.solves(@size, @clues) and thing.index < @size {
+      not @grid.has(cross(thing, answer.housemate(thing, :house)))
+    }
+  } by {
+    marks_are_true(self, answer)
+  }
+
+  if thing.kind == :house { return [thing] }
+  things(:house, @size).filter(house => not @grid.has(cross(thing, house)))
+}
 
 pub fn Puzzle.add(edit self, number: Int, clue: Clue) {
   require not @clues.has(number), clue.makes_sense(@size)

@@ -3,6 +3,7 @@
 import ./crowding { is_overcrowded }
 import ./marks { Clue, Kind, Thing, cross, things }
 import ./meaning { Answer }
+import ./neighbors
 import ./parity { is_lopsided }
 import ./puzzle { Puzzle, a_clash_has_no_answer, full_grid_has_an_answer, marks_are_true }
 import ./solution { has_no_choice, has_no_choices }
@@ -34,7 +35,7 @@ fn is_dead_end(puzzle: Puzzle) -> Bool {
   claim if result { not puzzle.has_answer() } else { not puzzle.has_clash() }
 
   proof a_clash_has_no_answer(puzzle)
-  puzzle.has_clash() or is_overcrowded(puzzle) or is_lopsided(puzzle)
+  puzzle.has_clash() or is_overcrowded(puzzle) or is_lopsided(puzzle) or neighbors.lack_room(puzzle)
 }
 
 // Each guess is added as a clue, under a number below those in use, and is then withdrawn.

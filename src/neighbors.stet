@@ -1,0 +1,132 @@
+// Spots more pairs of neighbors than the street has room for, such as four pairs of people in
+// gaps of three and five houses. Guessing only finds that by trying every order of the pairs.
+import ./crowding { find_crowd }
+import ./marks { Kind, Thing }
+import ./meaning { Answer }
+import ./puzzle { Puzzle }
+
+// A house has one spot for a person, and one for a pet.
+data Spot { kind: Kind, house: Int }
+
+// Two spots that a pair of neighbors could take. One is in an even house, and one in an odd house.
+data Placing { even: Spot, odd: Spot }
+
+fn placing(a: Spot, b: Spot) -> Placing {
+  if a.house % 2 == 0 { Placing { even: a, odd: b } } else { Placing { even: b, odd: a } }
+}
+
+pub fn lack_room(puzzle: Puzzle) -> Bool {
+  claim if result { not puzzle.has_answer() }
+
+  pairs = separate_pairs(puzzle)
+  placings = pairs.flat_map(((a, b)) => placings_of(puzzle, a, b))
+  var choices = Map<Spot, List<Spot>>()
+  for Placing { even, odd } in placings { choices.get_or_insert(even, []).push_unique(odd) }
+
+  // Wherever a pair lives, it takes one of these spots, so there have to be enough to go round.
+  // That holds for any crowd, and this one makes them as few as they can be.
+  crowd = find_crowd(choices)
+  spots = Set.of(placings.map(taken => scarce_spot(crowd, taken)))
+  prove every answer: Answer {
+    if answer.solves(puzzle.size, puzzle.clues) { pairs.size <= spots.size }
+  } by {
+    prove every pair in pairs { placings.has(placing_in(answer, pair.0, pair.1)) }
+    prove every pair in pairs {
+      spots.has(scarce_spot(crowd, placing_in(answer, pair.0, pair.1)))
+    }
+
+    separate_pairs_take_separate_spots(answer, puzzle.size, pairs, crowd)
+    pigeonhole(pairs, pair => scarce_spot(crowd, placing_in(answer, pair.0, pair.1)), spots.keys())
+  }
+
+  spots.size < pairs.size
+}
+
+fn scarce_spot(crowd: Set<Spot>, taken: Placing) -> Spot {
+  if crowd.has(taken.even) { taken.odd } else { taken.even }
+}
+
+spec fn placing_in(answer: Answer, a: Thing, b: Thing) -> Placing {
+  placing(
+    Spot { kind: a.kind, house: answer.home(a) },
+    Spot { kind: b.kind, house: answer.home(b) },
+  )
+}
+
+// Some of the people and pets that clues put next to each other, with nobody in two pairs.
+fn separate_pairs(puzzle: Puzzle) -> List<(Thing, Thing)> {
+  claim every pair in result {
+    pair.0.kind != :house
+      and pair.1.kind != :house
+      and any _, clue in puzzle.clues { clue == :next_to(pair.0, pair.1) }
+  }
+
+  claim every at, pair in result {
+    every earlier in result[..at] { are_separate(earlier, pair) }
+  }
+
+  var pairs = List<(Thing, Thing)>()
+  for _, clue in puzzle.clues {
+    :next_to(a, b) = clue else continue
+    if a.kind == :house or b.kind == :house { continue }
+    if pairs.all(earlier => are_separate(earlier, (a, b))) { pairs.push((a, b)) }
+  }
+
+  pairs
+}
+
+fn are_separate(one: (Thing, Thing), other: (Thing, Thing)) -> Bool {
+  one.0 != other.0 and one.0 != other.1 and one.1 != other.0 and one.1 != other.1
+}
+
+fn placings_of(puzzle: Puzzle, a: Thing, b: Thing) -> List<Placing> {
+  claim every answer: Answer {
+    if answer.solves(puzzle.size, puzzle.clues)
+        and answer.fits(:next_to(a, b))
+        and a.kind != :house
+        and b.kind != :house {
+      result.has(placing_in(answer, a, b))
+    }
+  }
+
+  homes = puzzle.possible_homes(b)
+  puzzle.possible_homes(a)
+    .flat_map(home => placings_beside(Spot { kind: a.kind, house: home.index }, b.kind, homes))
+}
+
+fn placings_beside(spot: Spot, kind: Kind, homes: [Thing]) -> List<Placing> {
+  claim every home in homes {
+    if (home.index - spot.house).abs() == 1 {
+      result.has(placing(spot, Spot { kind, house: home.index }))
+    }
+  }
+
+  homes
+    .filter(home => (home.index - spot.house).abs() == 1)
+    .map(home => placing(spot, Spot { kind, house: home.index }))
+}
+
+proof fn separate_pairs_take_separate_spots(
+  answer: Answer,
+  size: Size,
+  pairs: [(Thing, Thing)],
+  crowd: Set<Spot>,
+) {
+  require answer.has_size(size), every pair in pairs { answer.fits(:next_to(pair.0, pair.1)) }
+  require every at, pair in pairs {
+    every earlier in pairs[..at] { are_separate(earlier, pair) }
+  }
+
+  claim pairs.all_distinct(pair => scarce_spot(crowd, placing_in(answer, pair.0, pair.1)))
+
+  prove every a: Thing {
+    every b: Thing {
+      if a.index < size
+          and b.index < size
+          and a.kind == b.kind
+          and answer.home(a) == answer.home(b) {
+        a == b
+      }
+    }
+  }
+}
