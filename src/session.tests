@@ -641,3 +641,37 @@ test "the sheet warns of a contradiction, even when quiet, and why doesn't" {
   expect session.say("why Ben is in red")
     == "Step 1: Ben is in red\n  reason: clue 2: Ben is in red"
 }
+
+test "why supposes a cross's own tick, if that reaches a clash from the grid" {
+  var session =
+    session_after(["add green is with cat or Ben", "add owl is next to Ann", "add Ben is with dog"])
+  expect session.say("why Cy is not in green") == """
+    Step 1: Ann is not with owl
+      reason: clue 2: owl is next to Ann
+    Step 2: Ben is with dog
+      reason: clue 3: Ben is with dog
+    Step 3: Ben is not with owl
+      reason: a tick crosses out the rest of its row and column
+      using: Ben is with dog
+    Step 4: Cy is with owl
+      reason: it's the only choice left
+      using: Ann is not with owl
+      using: Ben is not with owl
+    Step 5: Cy is not with cat
+      reason: a tick crosses out the rest of its row and column
+      using: Cy is with owl
+    Step 6: Cy is not in green
+      suppose: Cy is in green
+      then: Ben is not in green
+        reason: a tick crosses out the rest of its row and column
+        using: Cy is in green
+      then: cat is not in green
+        reason: things that are together share their ticks and crosses
+        using: Cy is in green
+        using: Cy is not with cat
+      then: Ben is in green
+        reason: clue 1: green is with cat or Ben
+        using: cat is not in green
+      but: Ben is not in green
+    """
+}
