@@ -4,9 +4,11 @@ import random
 import ./marks { Clue, Mark, cross, things, tick }
 import ./model { Answer, all_answers, all_clues }
 import ./puzzle { Puzzle }
-import ./reading { Step, Supposition, clue_text, drawn, listed, mark_text, moves_in, name_lines }
+import ./reading {
+  Move, Step, Supposition, clue_text, drawn, listed, mark_text, moves_in, name_lines,
+}
 import ./script { Script }
-import ./solver { cells, quickest_clash, round_after, within_reach }
+import ./solver { cells, clash_after, hard_puzzle, quickest_clash, round_after, within_reach }
 
 type User {
   size: Size,
@@ -303,7 +305,8 @@ fn User.ask_why(edit self, mark: Mark) {
   }
 
   var shown = Set<Mark>(), used = Set.of([mark])
-  for move in moves_in(reply, at => "Step {at + 1}:") {
+  moves = moves_in(reply, at => "Step {at + 1}:")
+  for move in moves {
     match move {
       :plain(step) => {
         @check_step(step)
@@ -319,6 +322,17 @@ fn User.ask_why(edit self, mark: Mark) {
   }
 
   expect shown == used
+  if not is_in_grid and not mark.is_tick { @check_own_supposition(mark, moves) }
+}
+
+// If the cross's own tick clashes from the grid, that's the last step, and no other supposes.
+fn User.check_own_supposition(self, cross: Mark, moves: [Move]) {
+  grid = @fresh_grid()
+  clash = clash_after(@fresh, grid, cross.opposite()) else return
+  expect moves[..moves.size - 1].all(move => move is :plain(step) and grid.has(step.gives))
+  :supposed(supposition) = moves[moves.size - 1] else panic("expected a supposition")
+  expect supposition.gives == cross
+  clash.check(@size, grid, supposition.steps.map(step => (step.gives, step.needs)))
 }
 
 // Runs the commands that only look.
@@ -440,4 +454,11 @@ test "a full sheet comes back with its clues, however they went" (seed: u64) {
   rng.shuffle(edit numbers)
   for number in numbers { user.restore(number) }
   expect drawn(3, user.say("sheet")) == full
+}
+
+test "why is right about each mark that takes supposing" (seed: u64) {
+  set_time_limit(120s)
+  var rng = random.new(seed), user = User.new(each(3, 4))
+  for _, clue in hard_puzzle(edit rng, user.size).clues { user.add(clue) }
+  for mark in user.beyond_the_grid() { user.ask_why(mark) }
 }

@@ -121,6 +121,13 @@ pub fn steps_to(puzzle: Puzzle, mark: Mark) -> List<Rule> {
     }
   }
 
+  // If a cross's own tick can't stand beside the grid, nothing else is supposed.
+  claim if puzzle.has_answer()
+      and mark.opposite().is_a_tick_in(puzzle.size)
+      and not can_stand(puzzle.grid.rules, unbounded(puzzle.grid.marks()), mark.opposite()) {
+    every step in result { step.gives == mark or puzzle.grid.trail.steps.has(step) }
+  }
+
   proof grid_agrees_with_reach(puzzle)
   if is_filled(puzzle, mark) { return puzzle.grid.trail.steps_behind([mark]) }
 
