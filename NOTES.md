@@ -64,6 +64,9 @@ None.
   each one is used by a later one, and the mark couldn't be reached with any of those suppositions left
   out. It may not be the shortest way. A supposition is one numbered step, and relies only on clues and
   earlier steps.
+- If a cross isn't in the grid, and supposing its own tick from the grid reaches a clash, `why` uses that
+  supposition and no other. It comes last, with its steps chosen as a hint's are, after just the plain
+  steps that it needs.
 - If the clues have exactly one answer, `check` also says whether hints solve it without supposing, by
   supposing or not at all, whatever is on the sheet.
 - With 6 houses, an ordinary puzzle gets each reply within a second.

@@ -137,6 +137,8 @@ The sheet, hints and `why`
   and `mark` accepts exactly the marks that are. During a contradiction, neither changes the sheet.
 - `why` finds steps to any mark that's within reach, or during a contradiction, to any in the grid. Each
   is a rule or a supposition, and uses only marks from the steps before it.
+- While the clues have an answer, if a cross's own tick leads from the grid to a clash, each of `why`'s
+  other steps is one of the grid's, so it supposes nothing else.
 
 Where the proofs stop
 - Every rule that the program has is proved right. That it has all the rules that NOTES.md describes
@@ -159,7 +161,8 @@ Where the proofs stop
   in each hint and `why`.
 - Which tick a hint supposes, which clash it shows, the order of its steps, and that it adds only one
   mark to the sheet.
-- Which marks get `=`, and that a supposition or a `why` has no step that it doesn't need.
+- Which marks get `=`, and that a supposition or a `why` has no step that it doesn't need. Also that
+  when `why` supposes a cross's own tick, it comes last and has the steps that a hint would choose.
 - Whether `check` says one answer or more. The count is compared with brute force for up to 5 houses.
   Its line about hints is compared with the slow solver for up to 4.
 - That replies come within a second with 6 houses, on one puzzle, and that a street of pairs of neighbors

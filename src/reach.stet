@@ -132,7 +132,18 @@ pub fn steps_to(puzzle: Puzzle, mark: Mark) -> List<Rule> {
   if is_filled(puzzle, mark) { return puzzle.grid.trail.steps_behind([mark]) }
 
   book = Rulebook.new(puzzle.grid.rules)
-  var steps = by_supposing(puzzle, book, all_ticks(puzzle.size)).steps_behind([mark])
+  ticks = all_ticks(puzzle.size)
+  known = puzzle.grid.marks()
+  prove every given in known { is_within_reach(puzzle, given) }
+  proof no_clash_is_within_reach(puzzle, unbounded(known))
+  prove is_settled(book.rules, unbounded(known))
+  if ticks.has(mark.opposite()) and book.suppose(known, mark.opposite()) is some(own) {
+    var trail = copy puzzle.grid.trail
+    _ = trail.apply(own.step)
+    return trail.steps_behind([mark])
+  }
+
+  var steps = by_supposing(puzzle, book, ticks).steps_behind([mark])
 
   // A supposition may be used only because it came first, so each is left out if it can be.
   for spare in supposed_in(steps) {
