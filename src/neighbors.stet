@@ -35,7 +35,6 @@ pub fn lack_room(puzzle: Puzzle) -> Bool {
       spots.has(scarce_spot(crowd, placing_in(answer, pair.0, pair.1)))
     }
 
-    separate_pairs_take_separate_spots(answer, puzzle.size, pairs, crowd)
     pigeonhole(pairs, pair => scarce_spot(crowd, placing_in(answer, pair.0, pair.1)), spots.keys())
   }
 
@@ -104,29 +103,4 @@ fn placings_beside(spot: Spot, kind: Kind, homes: [Thing]) -> List<Placing> {
   homes
     .filter(home => (home.index - spot.house).abs() == 1)
     .map(home => placing(spot, Spot { kind, house: home.index }))
-}
-
-proof fn separate_pairs_take_separate_spots(
-  answer: Answer,
-  size: Size,
-  pairs: [(Thing, Thing)],
-  crowd: Set<Spot>,
-) {
-  require answer.has_size(size), every pair in pairs { answer.fits(:next_to(pair.0, pair.1)) }
-  require every at, pair in pairs {
-    every earlier in pairs[..at] { are_separate(earlier, pair) }
-  }
-
-  claim pairs.all_distinct(pair => scarce_spot(crowd, placing_in(answer, pair.0, pair.1)))
-
-  prove every a: Thing {
-    every b: Thing {
-      if a.index < size
-          and b.index < size
-          and a.kind == b.kind
-          and answer.home(a) == answer.home(b) {
-        a == b
-      }
-    }
-  }
 }
