@@ -87,9 +87,14 @@ before 1.
 
 There's no limit on size, but it's made for puzzles that people solve. Entering four clues a house and
 taking every plain hint took 0.2 s with 8 houses, 19 s with 20, and 145 s and 115 MB with 30. A reply
-that has to suppose took under 0.1 s with 6 houses, about 0.3 s with 20, and 1 to 3 s with 30. Each
-addition or restore searches for an answer, and awkward clues can make that much slower. Pairs of
-neighbors who can't all fit in the street took 0.1 s with 8 houses, 2 s with 12, and 24 s with 14.
+that has to suppose took under 0.1 s with 6 houses, about 0.3 s with 20, and 1 to 3 s with 30.
+
+Each addition or restore searches for an answer. Putting each person next to a different pet took under
+0.5 s in all with 9 or 10 houses, in any order, and 2 s with 15. But some clues are still slow. **The
+smallest puzzle that's known to be slow** is puzzles/slow.txt, whose last `add` takes 2.5 s. It has 7
+houses, and puts three people next to a pet and the other four left of one, all different, with four
+more clues that each give a cross. Just putting three people next to a pet and all the rest left of one
+takes 2 s with 8 houses, and about 35 s with 9. With 6 houses, a search for slow clues reached 0.7 s.
 
 ## What's proved
 These hold for every size of puzzle, and every history of additions, withdrawals and restores. A *rule*
