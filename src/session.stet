@@ -1,5 +1,5 @@
 // The commands on one puzzle. Every change goes to both the new grid and the old helper.
-import ./changes { Changes, Tracker }
+import ./changes { Tracker }
 import ./comparison
 import ./conflict { cannot_all_be_true, none_is_spare }
 import ./hints
@@ -298,7 +298,7 @@ fn Session.add(edit self, clue: Clue) -> List<Text> {
   proof reach.more_clues_reach_further(old @puzzle, @puzzle)
   @helper.add(@last_number, clue)
   @blamed = conflict.find(@puzzle)
-  var lines: List<Text> = ["Added {@numbered(@last_number)}"]
+  var lines: List<Text> = ["Added {@names.numbered(@puzzle.clues, @last_number)}"]
   lines + @report_change()
 }
 
@@ -307,10 +307,10 @@ fn Session.withdraw(edit self, number: Int) -> List<Text> {
     other == number or @puzzle.clues.get(other) == (old @puzzle.clues).get(other)
   }
 
-  var lines: List<Text> = ["Withdrew {@numbered(number)}"]
+  var lines: List<Text> = ["Withdrew {@names.numbered(@puzzle.clues, number)}"]
   erased = @take_back(number)
   @helper.withdraw(number)
-  lines + @report_change() + @labeled("Rubbed off the sheet:", erased.keys())
+  lines + @report_change() + @names.labeled("Rubbed off the sheet:", erased.keys())
 }
 
 // Returns the marks that were rubbed off.
@@ -359,8 +359,8 @@ fn Session.restore(edit self, number: Int) -> List<Text> {
 
   returned = @bring_back(number)
   @helper.add(number, @puzzle.clues[number])
-  var lines: List<Text> = ["Restored {@numbered(number)}"]
-  lines + @report_change() + @labeled("Back on the sheet:", returned.keys())
+  var lines: List<Text> = ["Restored {@names.numbered(@puzzle.clues, number)}"]
+  lines + @report_change() + @names.labeled("Back on the sheet:", returned.keys())
 }
 
 // Returns the marks that went back on the sheet.
@@ -407,55 +407,36 @@ fn Session.bring_back(edit self, number: Int) -> Set<Mark> {
   returning
 }
 
-fn Session.numbered(self, number: Int) -> Text {
-  "clue {number}: {@names.clue(@puzzle.clues[number])}"
-}
-
-fn Session.labeled(self, label: Str, marks: [Mark]) -> List<Text> {
-  @names.list(marks).map(line => "  {label} {line}")
-}
-
 fn Session.report_change(edit self) -> List<Text> {
   claim is_up_to_date(self)
 
   differences = @compare_grids()
 
   // Almost anything follows from a contradiction, so changes aren't listed until it's gone.
-  lines = @contradiction() else @grid_changes()
+  lines = @warning() else @grid_changes()
   lines + differences
 }
 
-fn Session.contradiction(self) -> List<Text>? {
-  numbers = try @blamed
-  var lines: List<Text> = ["Contradiction! These clues can't all be true:"]
-  lines + numbers.map(number => "  {@numbered(number)}")
-}
+// The warning, while there's a contradiction.
+fn Session.warning(self) -> List<Text>? { @names.contradiction(@puzzle.clues, try @blamed) }
 
 fn Session.grid_changes(edit self) -> List<Text> {
-  if @is_quiet { return [] }
-
-  Changes { added, removed, rescued } = @tracker.catch_up(@puzzle)
-  lines =
-    @labeled("+", added.keys()) + @labeled("-", removed.keys()) + @labeled("=", rescued.keys())
-  if lines.is_empty() { ["  The grid is unchanged."] } else { lines }
+  if @is_quiet { [] } else { @names.changes(@tracker.catch_up(@puzzle)) }
 }
 
 fn Session.compare_grids(edit self) -> List<Text> {
   difference = comparison.of(@puzzle.grid, @helper.ruled_out())
   if not difference.is_empty() { @have_grids_differed = true }
-  @labeled("Only in the old helper's grid:", difference.only_old.keys())
-    + @labeled("Only in the new grid:", difference.only_new.keys())
+  @names.difference(difference)
 }
 
 fn Session.list_clues(self) -> List<Text> {
   if @puzzle.clues.is_empty() { return ["There are no clues."] }
-  @puzzle.clues.keys().sorted().map(number => @numbered(number))
+  @puzzle.clues.keys().sorted().map(number => @names.numbered(@puzzle.clues, number))
 }
 
 // No mark can be trusted during a contradiction, so every drawing then ends with the warning.
-fn Session.draw(self, marks: Set<Mark>) -> List<Text> {
-  @names.grid(marks) + (@contradiction() else [])
-}
+fn Session.draw(self, marks: Set<Mark>) -> List<Text> { @names.grid(marks) + (@warning() else []) }
 
 fn Session.draw_grid(edit self) -> List<Text> {
   drawing = @draw(@puzzle.grid.marks())
@@ -464,7 +445,7 @@ fn Session.draw_grid(edit self) -> List<Text> {
 }
 
 fn Session.check_answers(self) -> List<Text> {
-  if @contradiction() is some(lines) { return lines }
+  if @warning() is some(lines) { return lines }
   var trial = copy @puzzle
   if search.count_answers(edit trial, 2) > 1 { return ["The clues have more than one answer."] }
   ["The clues have exactly one answer.", @difficulty()]
@@ -486,11 +467,7 @@ fn Session.justify(self, mark: Mark) -> List<Text> {
     @puzzle.grid.trail.steps_behind([mark])
   }
 
-  if steps.is_empty() { return ["That isn't in the grid."] }
-  var lines = List<Text>()
-  for at, step in steps { lines += @explained("Step {at + 1}:", step) }
-
-  lines
+  if steps.is_empty() { ["That isn't in the grid."] } else { @names.steps(@puzzle.clues, steps) }
 }
 
 fn Session.give_hint(edit self) -> List<Text> {
@@ -511,7 +488,7 @@ fn Session.give_hint(edit self) -> List<Text> {
     every mark: Mark { @sheet.has(mark) == is_within_reach(@puzzle, mark) }
   }
 
-  if @contradiction() is some(lines) { return lines }
+  if @warning() is some(lines) { return lines }
   proof reach.no_clash_is_within_reach(@puzzle, unbounded(@sheet))
   step = hints.next(@puzzle, @sheet) else {
     if @is_full(@sheet) { return ["The puzzle is solved!"] }
@@ -520,31 +497,7 @@ fn Session.give_hint(edit self) -> List<Text> {
 
   proof reach.step_stays_within_reach(@puzzle, step)
   @earn(step.gives)
-  @explained("Hint:", step)
-}
-
-fn Session.explained(self, label: Str, step: Rule) -> List<Text> {
-  reason = match step.basis {
-    :clue(number) => @numbered(number)
-    :taken => "a tick crosses out the rest of its row and column"
-    :last_left => "it's the only choice left"
-    :linked => "things that are together share their ticks and crosses"
-    :supposed(steps) => return @supposition(label, step.gives, steps)
-  }
-
-  var lines: List<Text> = ["{label} {@names.mark(step.gives)}", "  reason: {reason}"]
-  lines + @labeled("using:", step.needs)
-}
-
-fn Session.supposition(self, label: Str, cross: Mark, steps: [Rule]) -> List<Text> {
-  last = steps.last() else panic("a clash takes a step")
-  var lines: List<Text> = [
-    "{label} {@names.mark(cross)}",
-    "  suppose: {@names.mark(cross.opposite())}",
-  ]
-
-  for step in steps { lines += @explained("then:", step).map(line => "  {line}") }
-  lines + ["  but: {@names.mark(last.gives.opposite())}"]
+  @names.explained(@puzzle.clues, "Hint:", step)
 }
 
 fn Session.write(edit self, mark: Mark) -> List<Text> {
@@ -557,7 +510,7 @@ fn Session.write(edit self, mark: Mark) -> List<Text> {
   // It's earned with these clues, even if it was on the sheet already.
   claim if @blamed is none and @sheet.has(mark) { @earned.has(Earned { mark, puzzle: @puzzle }) }
 
-  if @contradiction() is some(lines) { return lines }
+  if @warning() is some(lines) { return lines }
   reached = reach.among(@puzzle, Set.of([mark, mark.opposite()]))
   if reached.has(mark) {
     @earn(mark)
