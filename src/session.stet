@@ -201,15 +201,15 @@ pub fn Session.run(edit self, command: Str, rest: Str) -> List<Text> {
   claim if is_up_to_date(old self) { is_up_to_date(self) }
 
   match (command, rest) {
-    ("add", _) => @add(@checked(rest))
-    ("withdraw", _) => @withdraw(@current_number(rest))
-    ("restore", _) => @restore(@withdrawn_number(rest))
-    ("clues", "") => @list_clues()
-    ("grid", "") => @draw_grid()
-    ("check", "") => @check_answers()
-    ("why", _) => @justify(@checked_mark(rest))
-    ("hint", "") => @give_hint()
-    ("mark", _) => @write(@checked_mark(rest))
+    ("add", _) => @run_add(@checked(rest))
+    ("withdraw", _) => @run_withdraw(@current_number(rest))
+    ("restore", _) => @run_restore(@withdrawn_number(rest))
+    ("clues", "") => @run_clues()
+    ("grid", "") => @run_grid()
+    ("check", "") => @run_check()
+    ("why", _) => @run_why(@checked_mark(rest))
+    ("hint", "") => @run_hint()
+    ("mark", _) => @run_mark(@checked_mark(rest))
     ("sheet", "") => @draw(@sheet)
     else => fail Refusal {
       message: "expected add CLUE, withdraw NUMBER, restore NUMBER, why MARK, mark MARK, hint, sheet, grid, clues or check",
@@ -285,7 +285,7 @@ fn Session.withdrawn_number(self, text: Str) -> Int {
   number
 }
 
-fn Session.add(edit self, clue: Clue) -> List<Text> {
+fn Session.run_add(edit self, clue: Clue) -> List<Text> {
   claim @last_number == old @last_number + 1 and @puzzle.clues.get(@last_number) == clue
   claim every other: Int {
     other == @last_number or @puzzle.clues.get(other) == (old @puzzle.clues).get(other)
@@ -302,7 +302,7 @@ fn Session.add(edit self, clue: Clue) -> List<Text> {
   lines + @report_change()
 }
 
-fn Session.withdraw(edit self, number: Int) -> List<Text> {
+fn Session.run_withdraw(edit self, number: Int) -> List<Text> {
   claim every other: Int {
     other == number or @puzzle.clues.get(other) == (old @puzzle.clues).get(other)
   }
@@ -352,7 +352,7 @@ fn Session.take_back(edit self, number: Int) -> Set<Mark> {
   erased
 }
 
-fn Session.restore(edit self, number: Int) -> List<Text> {
+fn Session.run_restore(edit self, number: Int) -> List<Text> {
   claim every other: Int {
     other == number or @puzzle.clues.get(other) == (old @puzzle.clues).get(other)
   }
@@ -430,7 +430,7 @@ fn Session.compare_grids(edit self) -> List<Text> {
   @names.difference(difference)
 }
 
-fn Session.list_clues(self) -> List<Text> {
+fn Session.run_clues(self) -> List<Text> {
   if @puzzle.clues.is_empty() { return ["There are no clues."] }
   @puzzle.clues.keys().sorted().map(number => @names.numbered(@puzzle.clues, number))
 }
@@ -438,13 +438,13 @@ fn Session.list_clues(self) -> List<Text> {
 // No mark can be trusted during a contradiction, so every drawing then ends with the warning.
 fn Session.draw(self, marks: Set<Mark>) -> List<Text> { @names.grid(marks) + (@warning() else []) }
 
-fn Session.draw_grid(edit self) -> List<Text> {
+fn Session.run_grid(edit self) -> List<Text> {
   drawing = @draw(@puzzle.grid.marks())
   differences = @compare_grids()
   if differences.is_empty() { drawing + ["The old helper agrees."] } else { drawing + differences }
 }
 
-fn Session.check_answers(self) -> List<Text> {
+fn Session.run_check(self) -> List<Text> {
   if @warning() is some(lines) { return lines }
   var trial = copy @puzzle
   if search.count_answers(edit trial, 2) > 1 { return ["The clues have more than one answer."] }
@@ -460,7 +460,7 @@ fn Session.difficulty(self) -> Text {
 // There's one mark to a cell, since the clues have an answer.
 fn Session.is_full(self, marks: Set<Mark>) -> Bool { marks.size == 3 * @puzzle.size * @puzzle.size }
 
-fn Session.justify(self, mark: Mark) -> List<Text> {
+fn Session.run_why(self, mark: Mark) -> List<Text> {
   steps = if @blamed is none {
     reach.steps_to(@puzzle, mark)
   } else {
@@ -470,7 +470,7 @@ fn Session.justify(self, mark: Mark) -> List<Text> {
   if steps.is_empty() { ["That isn't in the grid."] } else { @names.steps(@puzzle.clues, steps) }
 }
 
-fn Session.give_hint(edit self) -> List<Text> {
+fn Session.run_hint(edit self) -> List<Text> {
   // Whatever it puts on the sheet is one step from what was there already.
   claim every mark in @sheet {
     (old @sheet).has(mark) or any step: Rule {
@@ -500,7 +500,7 @@ fn Session.give_hint(edit self) -> List<Text> {
   @names.explained(@puzzle.clues, "Hint:", step)
 }
 
-fn Session.write(edit self, mark: Mark) -> List<Text> {
+fn Session.run_mark(edit self, mark: Mark) -> List<Text> {
   claim every other: Mark {
     @sheet.has(other)
       == ((old @sheet).has(other)
