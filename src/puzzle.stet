@@ -66,13 +66,18 @@ pub fn Puzzle.possible_homes(self, thing: Thing) -> List<Thing> {
   things(:house, @size).filter(house => not @grid.has(cross(thing, house)))
 }
 
+// No clue came, went or changed, except perhaps the one with this number.
+pub spec fn other_clues_stay(before: Puzzle, after: Puzzle, number: Int) -> Bool {
+  every other: Int {
+    other == number or after.clues.get(other) == before.clues.get(other)
+  }
+}
+
 pub fn Puzzle.add(edit self, number: Int, clue: Clue) {
   require not @clues.has(number), clue.makes_sense(@size)
 
   claim @size == old @size and @clues.get(number) == clue
-  claim every other: Int {
-    other == number or @clues.get(other) == (old @clues).get(other)
-  }
+  claim other_clues_stay(old self, self, number)
 
   @clues[number] = clue
   @grid.add(rules.of_clue(@size, number, clue))
@@ -80,9 +85,7 @@ pub fn Puzzle.add(edit self, number: Int, clue: Clue) {
 
 pub fn Puzzle.withdraw(edit self, number: Int) {
   claim @size == old @size and not @clues.has(number)
-  claim every other: Int {
-    other == number or @clues.get(other) == (old @clues).get(other)
-  }
+  claim other_clues_stay(old self, self, number)
 
   @clues.retain((kept, _) => kept != number)
   @grid.withdraw(number)

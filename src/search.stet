@@ -79,6 +79,10 @@ fn count_by_guessing(edit puzzle: Puzzle, enough: Int, edit weights: Map<Questio
 
     if found == enough { break }
     puzzle.add(number, :together(question.thing, guess))
+    prove every other, clue in puzzle.clues {
+      clue == :together(question.thing, guess) or (old puzzle.clues).get(other) == clue
+    }
+
     prove every answer: Answer {
       if answer.solves(old puzzle.size, old puzzle.clues)
           and answer.fits(:together(question.thing, guess)) {

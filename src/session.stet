@@ -6,7 +6,7 @@ import ./hints
 import ./marks { Clue, Mark, cross, tick }
 import ./meaning { Answer }
 import ./old_helper { Helper, OldHelper }
-import ./puzzle { Puzzle }
+import ./puzzle { Puzzle, other_clues_stay }
 import ./reach { is_within_reach }
 import ./rules { Rule }
 import ./search
@@ -287,10 +287,7 @@ fn Session.withdrawn_number(self, text: Str) -> Int {
 
 fn Session.run_add(edit self, clue: Clue) -> List<Text> {
   claim @last_number == old @last_number + 1 and @puzzle.clues.get(@last_number) == clue
-  claim every other: Int {
-    other == @last_number or @puzzle.clues.get(other) == (old @puzzle.clues).get(other)
-  }
-
+  claim other_clues_stay(old @puzzle, @puzzle, @last_number)
   claim is_up_to_date(self)
 
   @last_number += 1
@@ -303,9 +300,7 @@ fn Session.run_add(edit self, clue: Clue) -> List<Text> {
 }
 
 fn Session.run_withdraw(edit self, number: Int) -> List<Text> {
-  claim every other: Int {
-    other == number or @puzzle.clues.get(other) == (old @puzzle.clues).get(other)
-  }
+  claim other_clues_stay(old @puzzle, @puzzle, number)
 
   var lines: List<Text> = ["Withdrew {@names.numbered(@puzzle.clues, number)}"]
   erased = @take_back(number)
@@ -316,9 +311,7 @@ fn Session.run_withdraw(edit self, number: Int) -> List<Text> {
 // Returns the marks that were rubbed off.
 fn Session.take_back(edit self, number: Int) -> Set<Mark> {
   claim not @puzzle.clues.has(number)
-  claim every other: Int {
-    other == number or @puzzle.clues.get(other) == (old @puzzle.clues).get(other)
-  }
+  claim other_clues_stay(old @puzzle, @puzzle, number)
 
   claim every mark: Mark {
     @sheet.has(mark)
@@ -353,9 +346,7 @@ fn Session.take_back(edit self, number: Int) -> Set<Mark> {
 }
 
 fn Session.run_restore(edit self, number: Int) -> List<Text> {
-  claim every other: Int {
-    other == number or @puzzle.clues.get(other) == (old @puzzle.clues).get(other)
-  }
+  claim other_clues_stay(old @puzzle, @puzzle, number)
 
   returned = @bring_back(number)
   @helper.add(number, @puzzle.clues[number])
@@ -373,9 +364,7 @@ fn Session.bring_back(edit self, number: Int) -> Set<Mark> {
           or (kept.waiting.has(mark) and (@blamed is not none or is_within_reach(@puzzle, mark))))
     }
 
-  claim every other: Int {
-    other == number or @puzzle.clues.get(other) == (old @puzzle.clues).get(other)
-  }
+  claim other_clues_stay(old @puzzle, @puzzle, number)
 
   claim every other, kept in @withdrawn { (old @withdrawn).get(other)?.clue == kept.clue }
   claim every other, kept in @withdrawn {
