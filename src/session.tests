@@ -120,13 +120,13 @@ test "a guess or a wrong mark stays off the sheet" {
   expect session.say("mark Ben is with dog") == "Not marked: the clues say otherwise."
   expect session.say("mark Ben is with cat") == "Not marked: the hints don't reach that."
   expect session.say("mark Ben is left of Ann") fails Refusal { .. }
-  expect session.sheet.is_empty()
+  expect session.book.sheet.is_empty()
 }
 
 test "a withdrawal rubs out just the marks that have no reason left" {
   var session = session_after(["add Ann is with dog", "add Ann is not with cat", "hint", "hint"])
   expect session.say("withdraw 1").ends_with("cat\n  Rubbed off the sheet: Ann is with dog")
-  expect session.sheet == Set.of([cross(ann, cat)])
+  expect session.book.sheet == Set.of([cross(ann, cat)])
   expect session.say("sheet").contains("Ann  .    .      .     |  .    x    .")
   expect session.say("hint") == "No hint: supposing gives nothing more."
 }
@@ -134,7 +134,7 @@ test "a withdrawal rubs out just the marks that have no reason left" {
 test "nothing goes on the sheet during a contradiction" {
   var session = session_after(["add Ann is with dog", "add Ben is with dog"])
   expect session.say(each("hint", "mark Ann is with dog")).starts_with("Contradiction!")
-  expect session.sheet.is_empty()
+  expect session.book.sheet.is_empty()
 }
 
 test "hints alone solve a puzzle" {
@@ -194,7 +194,7 @@ test "a contradiction that no single step shows is found too" {
       clue 4: Cy is next to Ann
     """
   expect session.say("add Cy is next to Ann") == "Added clue 4: Cy is next to Ann\n{report}"
-  expect not session.puzzle.has_clash()
+  expect not session.book.puzzle.has_clash()
   expect session.say(each("check", "hint", "mark Ann is not with dog")) == report
   _ = session.say("withdraw 3")
   expect session.say("check") == "The clues have more than one answer."
@@ -228,7 +228,8 @@ test "a hint supposes when there's no plain step, and puts just the cross on the
   var session = session_after(["add Ben is next to Cy"])
   expect session.say("hint") == "Hint: Ann is not in green\n{ann_is_not_between}"
   expect session.say("hint") == "No hint: supposing gives nothing more."
-  expect session.sheet == Set.of([cross(ann, green)]) and session.puzzle.grid.marks().is_empty()
+  expect session.book.sheet == Set.of([cross(ann, green)])
+    and session.book.puzzle.grid.marks().is_empty()
   expect session.say("grid").ends_with("The old helper agrees.")
 }
 
@@ -341,7 +342,7 @@ test "a mark that the grid loses stays on the sheet while it's within reach" {
     session_after(["add Ann is not in green", "hint", "add Ben is next to Cy"], is_quiet: true)
 
   expect session.say("withdraw 1") == "Withdrew clue 1: Ann is not in green"
-  expect not session.puzzle.grid.has(cross(ann, green))
+  expect not session.book.puzzle.grid.has(cross(ann, green))
   expect session.say("add Cy is next to Ben") == "Added clue 3: Cy is next to Ben"
   expect session.say("withdraw 2") == "Withdrew clue 2: Ben is next to Cy"
   expect session.say("withdraw 3")
@@ -370,7 +371,7 @@ test "why traces a mark that's within reach, with a supposition as one step" {
   _ = session.say("add Ann is not in red")
   expect session.say("why Ann is in blue").lines().filter(line => line.starts_with("Step"))
     == ["Step 1: Ann is not in red", "Step 2: Ann is not in green", "Step 3: Ann is in blue"]
-  expect session.sheet.is_empty()
+  expect session.book.sheet.is_empty()
 }
 
 test "why supposes nothing during a contradiction" {
@@ -467,7 +468,7 @@ test "marks that take supposing go back on the sheet too" {
       Back on the sheet: Ann is in green
     """
   expect session.say("check") == "The clues have exactly one answer.\nHints solve it by supposing."
-  expect session.sheet == Set.of([tick(ann, dog), tick(ann, green), cross(owl, blue)])
+  expect session.book.sheet == Set.of([tick(ann, dog), tick(ann, green), cross(owl, blue)])
 }
 
 test "a mark that's on the sheet again isn't listed as back" {
@@ -480,7 +481,7 @@ test "a mark that's on the sheet again isn't listed as back" {
   expect session.say("restore 1")
     == "Restored clue 1: Ann is with dog\n  Back on the sheet: Ann is with dog"
   expect session.say("withdraw 2") == "Withdrew clue 2: Ann is not with cat"
-  expect session.sheet == Set.of([tick(ann, dog), cross(ann, cat)])
+  expect session.book.sheet == Set.of([tick(ann, dog), cross(ann, cat)])
 }
 
 test "a mark that's rubbed off also waits on a clue that went before" {
@@ -509,7 +510,7 @@ test "the marks go back even if that leaves a contradiction" {
     """
   expect session.say("withdraw 2")
     == "Withdrew clue 2: Ann is with cat\n  Rubbed off the sheet: Ann is with cat"
-  expect session.sheet == Set.of([tick(ann, dog)])
+  expect session.book.sheet == Set.of([tick(ann, dog)])
 }
 
 // With the dog in blue, "Ann is in red" would be false of every answer.
@@ -522,9 +523,9 @@ test "a mark that also needed a clue that has gone since stays off until that's 
   if each(false, true) { _ = session.say("add dog is in blue") }
   expect session.say("restore 1")
     == "Restored clue 1: Ann is with dog\n  Back on the sheet: Ann is with dog"
-  expect session.sheet == Set.of([tick(ann, dog)])
+  expect session.book.sheet == Set.of([tick(ann, dog)])
   _ = session.say("restore 2")
-  expect session.sheet == Set.of([tick(ann, dog), tick(ann, red)])
+  expect session.book.sheet == Set.of([tick(ann, dog), tick(ann, red)])
 }
 
 test "a mark that the end of a contradiction rubs off goes back with the clue that ended it" {
@@ -549,7 +550,7 @@ test "marks come back when clues are restored in the order that they went" {
     == "Restored clue 1: Ann is with dog\n  Back on the sheet: Ann is with dog"
   expect session.say("restore 2")
     == "Restored clue 2: dog is in red\n  Back on the sheet: Ann is in red"
-  expect session.sheet == Set.of([tick(ann, dog), tick(ann, red)])
+  expect session.book.sheet == Set.of([tick(ann, dog), tick(ann, red)])
 }
 
 test "a clue that was withdrawn during a contradiction comes back with its marks" {
@@ -559,7 +560,7 @@ test "a clue that was withdrawn during a contradiction comes back with its marks
     == "Withdrew clue 3: Ben is not in red\n  Rubbed off the sheet: Ann is with dog"
   expect session.say("restore 1")
     == "Restored clue 1: Ann is with dog\n  Back on the sheet: Ann is with dog"
-  expect session.sheet == Set.of([tick(ann, dog)])
+  expect session.book.sheet == Set.of([tick(ann, dog)])
 }
 
 // "Ann is in red" is off the sheet, and waits on clue 2 alone.
@@ -590,7 +591,7 @@ test "a mark that was left off goes back with a restore that leaves a contradict
       Back on the sheet: Ann is in red
     """
   expect session.say("withdraw 3") == "Withdrew clue 3: dog is not in red"
-  expect session.sheet == Set.of([tick(ann, red)])
+  expect session.book.sheet == Set.of([tick(ann, red)])
 }
 
 test "a clue that goes and comes back during a contradiction gives its marks no `=`" {
