@@ -1,4 +1,6 @@
 // The commands on one puzzle. Every change goes to both the workbook and the old helper.
+part round_trip
+
 import ./changes { Tracker }
 import ./comparison
 import ./hints
@@ -168,51 +170,6 @@ pub fn Session.run(edit self, command: Str, rest: Str) -> List<Text> {
       message: "expected add CLUE, withdraw NUMBER, restore NUMBER, why MARK, mark MARK, hint, sheet, grid, clues or check",
     }
   }
-}
-
-// Withdrawing a clue and restoring it straight away leaves the clues, the grid and the sheet as
-// they were. This is only here to be proved.
-pub fn restoring_undoes_a_withdrawal(edit session: Session, number: Str) {
-  claim if number.to_int() is some(current) and (old session.book.puzzle.clues).has(current) {
-    succeeds
-  }
-
-  claim session.book.puzzle.clues == old session.book.puzzle.clues
-    and session.book.sheet == old session.book.sheet
-  claim every mark: Mark {
-    session.book.puzzle.grid.has(mark) == (old session.book.puzzle.grid).has(mark)
-  }
-
-  _ = session.run("withdraw", number)
-  spec between = session
-  spec current = number.to_int() else 0
-  prove (old session.book.puzzle.clues).has(current)
-    and not (old session.book.withdrawn).has(current)
-  prove between.book.withdrawn.has(current)
-  spec erased = between.book.withdrawn[current].waiting
-  prove every mark: Mark {
-    (old session.book.sheet).has(mark) == (between.book.sheet.has(mark) or erased.has(mark))
-  }
-
-  _ = session.run("restore", number)
-  prove every mark: Mark {
-    session.book.sheet.has(mark)
-      == (between.book.sheet.has(mark)
-        or (erased.has(mark)
-          and (session.book.blamed is not none or is_within_reach(session.book.puzzle, mark))))
-  }
-
-  prove every other: Int {
-    session.book.puzzle.clues.get(other) == (old session.book.puzzle.clues).get(other)
-  }
-
-  proof puzzle.same_clues_give_the_same_grid(old session.book.puzzle, session.book.puzzle)
-  proof reach.more_clues_reach_further(old session.book.puzzle, session.book.puzzle)
-
-  // Unless there's a contradiction, the old marks were all within reach, so none stays off.
-  prove session.book.blamed is not none or (old session.book.puzzle).has_answer()
-  prove every mark in old session.book.sheet { session.book.sheet.has(mark) }
-  prove every mark in session.book.sheet { (old session.book.sheet).has(mark) }
 }
 
 fn Session.checked(self, text: Str) -> Clue {
