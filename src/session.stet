@@ -172,45 +172,17 @@ pub fn Session.run(edit self, command: Str, rest: Str) -> List<Text> {
   }
 }
 
-fn Session.checked(self, text: Str) -> Clue {
-  @helper.check(text) catch e { fail Refusal { message: e.message } }
-}
-
-fn Session.checked_mark(self, text: Str) -> Mark {
-  match @checked(text) {
-    :together(a, b) => tick(a, b)
-    :apart(a, b) => cross(a, b)
-    else => fail Refusal { message: "a mark is A is with B, or A is not with B" }
-  }
-}
-
-fn Session.current_number(self, text: Str) -> Int {
-  number = text.to_int() else fail Refusal { message: "withdraw takes the number of a clue" }
-  if not @book.puzzle.clues.has(number) { fail Refusal { message: "there's no clue {number}" } }
-  number
-}
-
-fn Session.withdrawn_number(self, text: Str) -> Int {
-  number = text.to_int() else fail Refusal { message: "restore takes the number of a clue" }
-  if @book.puzzle.clues.has(number) {
-    fail Refusal { message: "clue {number} hasn't been withdrawn" }
-  }
-
-  if not @book.withdrawn.has(number) { fail Refusal { message: "there's no clue {number}" } }
-  number
-}
-
 fn Session.run_add(edit self, clue: Clue) -> List<Text> {
   claim is_up_to_date(self)
 
   number = @book.add(clue)
   @helper.add(number, clue)
-  var lines: List<Text> = ["Added {@names.numbered(@book.puzzle.clues, number)}"]
+  var lines: List<Text> = ["Added {@numbered(number)}"]
   lines + @report_change()
 }
 
 fn Session.run_withdraw(edit self, number: Int) -> List<Text> {
-  var lines: List<Text> = ["Withdrew {@names.numbered(@book.puzzle.clues, number)}"]
+  var lines: List<Text> = ["Withdrew {@numbered(number)}"]
   rubbed_off = @book.withdraw(number)
   @helper.withdraw(number)
   lines + @report_change() + @names.labeled("Rubbed off the sheet:", rubbed_off.keys())
@@ -219,42 +191,14 @@ fn Session.run_withdraw(edit self, number: Int) -> List<Text> {
 fn Session.run_restore(edit self, number: Int) -> List<Text> {
   returned = @book.restore(number)
   @helper.add(number, @book.puzzle.clues[number])
-  var lines: List<Text> = ["Restored {@names.numbered(@book.puzzle.clues, number)}"]
+  var lines: List<Text> = ["Restored {@numbered(number)}"]
   lines + @report_change() + @names.labeled("Back on the sheet:", returned.keys())
-}
-
-fn Session.report_change(edit self) -> List<Text> {
-  claim is_up_to_date(self)
-
-  differences = @compare_grids()
-
-  // Almost anything follows from a contradiction, so changes aren't listed until it's gone.
-  lines = @warning() else @grid_changes()
-  lines + differences
-}
-
-// The warning, while there's a contradiction.
-fn Session.warning(self) -> List<Text>? {
-  @names.contradiction(@book.puzzle.clues, try @book.blamed)
-}
-
-fn Session.grid_changes(edit self) -> List<Text> {
-  if @is_quiet { [] } else { @names.changes(@tracker.catch_up(@book.puzzle)) }
-}
-
-fn Session.compare_grids(edit self) -> List<Text> {
-  difference = comparison.of(@book.puzzle.grid, @helper.ruled_out())
-  if not difference.is_empty() { @have_grids_differed = true }
-  @names.difference(difference)
 }
 
 fn Session.run_clues(self) -> List<Text> {
   if @book.puzzle.clues.is_empty() { return ["There are no clues."] }
-  @book.puzzle.clues.keys().sorted().map(number => @names.numbered(@book.puzzle.clues, number))
+  @book.puzzle.clues.keys().sorted().map(number => @numbered(number))
 }
-
-// No mark can be trusted during a contradiction, so every drawing then ends with the warning.
-fn Session.draw(self, marks: Set<Mark>) -> List<Text> { @names.grid(marks) + (@warning() else []) }
 
 fn Session.run_grid(edit self) -> List<Text> {
   drawing = @draw(@book.puzzle.grid.marks())
@@ -267,17 +211,6 @@ fn Session.run_check(self) -> List<Text> {
   var trial = copy @book.puzzle
   if search.count_answers(edit trial, 2) > 1 { return ["The clues have more than one answer."] }
   ["The clues have exactly one answer.", @difficulty()]
-}
-
-fn Session.difficulty(self) -> Text {
-  if @is_full(@book.puzzle.grid.marks()) { return "Hints solve it without supposing." }
-  if @is_full(reach.of(@book.puzzle).marks()) { return "Hints solve it by supposing." }
-  "Hints can't finish it."
-}
-
-// There's one mark to a cell, since the clues have an answer.
-fn Session.is_full(self, marks: Set<Mark>) -> Bool {
-  marks.size == 3 * @book.puzzle.size * @book.puzzle.size
 }
 
 fn Session.run_why(self, mark: Mark) -> List<Text> {
@@ -345,4 +278,73 @@ fn Session.run_mark(edit self, mark: Mark) -> List<Text> {
 
   if reached.has(mark.opposite()) { return ["Not marked: the clues say otherwise."] }
   ["Not marked: the hints don't reach that."]
+}
+
+fn Session.checked(self, text: Str) -> Clue {
+  @helper.check(text) catch e { fail Refusal { message: e.message } }
+}
+
+fn Session.checked_mark(self, text: Str) -> Mark {
+  match @checked(text) {
+    :together(a, b) => tick(a, b)
+    :apart(a, b) => cross(a, b)
+    else => fail Refusal { message: "a mark is A is with B, or A is not with B" }
+  }
+}
+
+fn Session.current_number(self, text: Str) -> Int {
+  number = text.to_int() else fail Refusal { message: "withdraw takes the number of a clue" }
+  if not @book.puzzle.clues.has(number) { fail Refusal { message: "there's no clue {number}" } }
+  number
+}
+
+fn Session.withdrawn_number(self, text: Str) -> Int {
+  number = text.to_int() else fail Refusal { message: "restore takes the number of a clue" }
+  if @book.puzzle.clues.has(number) {
+    fail Refusal { message: "clue {number} hasn't been withdrawn" }
+  }
+
+  if not @book.withdrawn.has(number) { fail Refusal { message: "there's no clue {number}" } }
+  number
+}
+
+fn Session.report_change(edit self) -> List<Text> {
+  claim is_up_to_date(self)
+
+  differences = @compare_grids()
+
+  // Almost anything follows from a contradiction, so changes aren't listed until it's gone.
+  lines = @warning() else @grid_changes()
+  lines + differences
+}
+
+fn Session.grid_changes(edit self) -> List<Text> {
+  if @is_quiet { [] } else { @names.changes(@tracker.catch_up(@book.puzzle)) }
+}
+
+fn Session.compare_grids(edit self) -> List<Text> {
+  difference = comparison.of(@book.puzzle.grid, @helper.ruled_out())
+  if not difference.is_empty() { @have_grids_differed = true }
+  @names.difference(difference)
+}
+
+// No mark can be trusted during a contradiction, so every drawing then ends with the warning.
+fn Session.draw(self, marks: Set<Mark>) -> List<Text> { @names.grid(marks) + (@warning() else []) }
+
+// The warning, while there's a contradiction.
+fn Session.warning(self) -> List<Text>? {
+  @names.contradiction(@book.puzzle.clues, try @book.blamed)
+}
+
+fn Session.numbered(self, number: Int) -> Text { @names.numbered(@book.puzzle.clues, number) }
+
+fn Session.difficulty(self) -> Text {
+  if @is_full(@book.puzzle.grid.marks()) { return "Hints solve it without supposing." }
+  if @is_full(reach.of(@book.puzzle).marks()) { return "Hints solve it by supposing." }
+  "Hints can't finish it."
+}
+
+// There's one mark to a cell, since the clues have an answer.
+fn Session.is_full(self, marks: Set<Mark>) -> Bool {
+  marks.size == 3 * @book.puzzle.size * @book.puzzle.size
 }
