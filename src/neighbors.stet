@@ -1,7 +1,7 @@
 // Spots more pairs of neighbors than the street has room for, such as four pairs of people in
 // gaps of three and five houses. Guessing only finds that by trying every order of the pairs.
-import ./crowding { find_crowd }
 import ./marks { Kind, Thing }
+import ./matching { find_crowd }
 import ./meaning { Answer }
 import ./puzzle { Puzzle }
 
