@@ -4,103 +4,114 @@ import ./marks { Kind, Mark, Thing, things, tick }
 import ./meaning { Answer }
 import ./puzzle { Puzzle, marks_are_true }
 
-// Two things that are on the same side, odd or even, or else on opposite sides.
-data Link { a: Thing, b: Thing, is_same_side: Bool }
+// Two things whose houses have the same parity, both odd or both even, or else have one of each.
+// Houses count from 0 here, so the first is even.
+data Link { a: Thing, b: Thing, has_same_parity: Bool }
 
 spec fn is_even(answer: Answer, thing: Thing) -> Bool { answer.home(thing) % 2 == 0 }
 
 spec fn Link.holds_in(self, answer: Answer) -> Bool {
-  (is_even(answer, @a) == is_even(answer, @b)) == @is_same_side
+  (is_even(answer, @a) == is_even(answer, @b)) == @has_same_parity
 }
 
 // How many more people than houses there are among some things, and how many more pets.
 data Surplus { people: Int, pets: Int }
 
-spec fn even_count(answer: Answer, part: [Thing], kind: Kind) -> Int {
-  part.count(thing => thing.kind == kind and is_even(answer, thing))
+spec fn even_count(answer: Answer, members: [Thing], kind: Kind) -> Int {
+  members.count(thing => thing.kind == kind and is_even(answer, thing))
 }
 
-spec fn even_surplus(answer: Answer, part: [Thing], kind: Kind) -> Int {
-  even_count(answer, part, kind) - even_count(answer, part, :house)
+spec fn even_surplus(answer: Answer, members: [Thing], kind: Kind) -> Int {
+  even_count(answer, members, kind) - even_count(answer, members, :house)
 }
 
-// One of the totals is the surplus of those things that are on the even side.
-spec fn has_even_surplus(totals: Set<Surplus>, answer: Answer, part: [Thing]) -> Bool {
+// One of the totals is the surplus of those things that are in even houses.
+spec fn has_even_surplus(totals: Set<Surplus>, answer: Answer, members: [Thing]) -> Bool {
   opaque
   any total in totals {
-    total.people == even_surplus(answer, part, :person)
-      and total.pets == even_surplus(answer, part, :pet)
+    total.people == even_surplus(answer, members, :person)
+      and total.pets == even_surplus(answer, members, :pet)
   }
 }
 
-// This part of the group is on the even side, and the rest of it is on the odd one.
-spec fn is_even_part(answer: Answer, sides: Map<Thing, Bool>, part: Bool) -> Bool {
-  every thing, side in sides { is_even(answer, thing) == (side == part) }
+// A group says which of its two parts each thing is in. This part is in even houses, and the other
+// is in odd ones.
+spec fn is_even_part(answer: Answer, group: Map<Thing, Bool>, even_part: Bool) -> Bool {
+  every thing, part in group { is_even(answer, thing) == (part == even_part) }
 }
 
-// Linked things form a group, which has one part on each side, either way round. The street is
-// lopsided if no way to turn the groups gives a side as many people and pets as it has houses.
+// Linked things form a group, which has one part in even houses and one in odd houses, either way
+// round. The street is lopsided if no way to turn the groups gives the even houses a person and a
+// pet each.
 pub fn is_lopsided(puzzle: Puzzle) -> Bool {
   claim if result { not puzzle.has_answer() }
 
   links = links_in(puzzle)
-  var left = things(:person, puzzle.size) + things(:pet, puzzle.size) + things(:house, puzzle.size)
+  var remaining =
+    things(:person, puzzle.size) + things(:pet, puzzle.size) + things(:house, puzzle.size)
 
-  // Each surplus that the things that are left could have, to make up for the groups so far.
+  // Each surplus that the remaining things could have, to make up for the groups so far.
   var wanted = Set.of([Surplus { people: 0, pets: 0 }])
   prove every answer: Answer {
-    if answer.has_size(puzzle.size) { has_even_surplus(wanted, answer, left) }
+    if answer.has_size(puzzle.size) { has_even_surplus(wanted, answer, remaining) }
   } by {
     even_houses_are_filled(answer, puzzle.size, :person)
     even_houses_are_filled(answer, puzzle.size, :pet)
   }
 
-  while not left.is_empty() {
+  while not remaining.is_empty() {
     invariant every answer: Answer {
-      if answer.solves(puzzle.size, puzzle.clues) { has_even_surplus(wanted, answer, left) }
+      if answer.solves(puzzle.size, puzzle.clues) { has_even_surplus(wanted, answer, remaining) }
     }
 
-    sides = group_of(left[0], links)
-    wanted = less(wanted, left, sides, true).union(less(wanted, left, sides, false))
-    left = outside(left, sides)
+    group = group_of(remaining[0], links)
+    one_way = minus_surplus_of_part(wanted, remaining, group, true)
+    other_way = minus_surplus_of_part(wanted, remaining, group, false)
+    wanted = one_way.union(other_way)
+    remaining = outside(remaining, group)
   }
 
   not wanted.has(Surplus { people: 0, pets: 0 })
 }
 
-// Takes the surplus of one part of a group from each total.
-fn less(totals: Set<Surplus>, left: [Thing], sides: Map<Thing, Bool>, side: Bool) -> Set<Surplus> {
+// What the things outside the group have to make up, if this part of it is the even one.
+fn minus_surplus_of_part(
+  totals: Set<Surplus>,
+  remaining: [Thing],
+  group: Map<Thing, Bool>,
+  even_part: Bool,
+) -> Set<Surplus> {
   claim every answer: Answer {
-    if has_even_surplus(totals, answer, left) and is_even_part(answer, sides, side) {
-      has_even_surplus(result, answer, outside(left, sides))
+    if has_even_surplus(totals, answer, remaining) and is_even_part(answer, group, even_part) {
+      has_even_surplus(result, answer, outside(remaining, group))
     }
   }
 
-  part = left.filter(thing => sides.get(thing) == side)
+  part = remaining.filter(thing => group.get(thing) == even_part)
   houses = part.count(thing => thing.kind == :house)
   people = part.count(thing => thing.kind == :person) - houses
   pets = part.count(thing => thing.kind == :pet) - houses
   prove every answer: Answer {
-    if is_even_part(answer, sides, side) {
-      even_surplus(answer, outside(left, sides), :person)
-          == even_surplus(answer, left, :person) - people
-        and even_surplus(answer, outside(left, sides), :pet)
-          == even_surplus(answer, left, :pet) - pets
+    if is_even_part(answer, group, even_part) {
+      even_surplus(answer, outside(remaining, group), :person)
+          == even_surplus(answer, remaining, :person) - people
+        and even_surplus(answer, outside(remaining, group), :pet)
+          == even_surplus(answer, remaining, :pet) - pets
     }
   } by {
-    one_part_is_even(answer, left, sides, side, :person)
-    one_part_is_even(answer, left, sides, side, :pet)
-    one_part_is_even(answer, left, sides, side, :house)
+    one_part_is_even(answer, remaining, group, even_part, :person)
+    one_part_is_even(answer, remaining, group, even_part, :pet)
+    one_part_is_even(answer, remaining, group, even_part, :house)
   }
 
   Set.of(totals.map(total => Surplus { people: total.people - people, pets: total.pets - pets }))
 }
 
-fn outside(left: [Thing], sides: Map<Thing, Bool>) -> List<Thing> {
-  left.filter(thing => not sides.has(thing))
+fn outside(remaining: [Thing], group: Map<Thing, Bool>) -> List<Thing> {
+  remaining.filter(thing => not group.has(thing))
 }
 
-// All that's linked to `first`, directly or not, and whether each is on the same side as it.
+// All that's linked to `first`, directly or not, and whether each has the same parity as it.
 fn group_of(first: Thing, links: [Link]) -> Map<Thing, Bool> {
   claim every answer: Answer {
     if every link in links { link.holds_in(answer) } {
@@ -108,15 +119,15 @@ fn group_of(first: Thing, links: [Link]) -> Map<Thing, Bool> {
     }
   }
 
-  var sides = Map.of_pairs([(first, true)])
+  var group = Map.of_pairs([(first, true)])
   loop {
-    count = sides.size
-    for Link { a, b, is_same_side } in links {
-      if sides.get(a) is some(side) { _ = sides.get_or_insert(b, side == is_same_side) }
-      if sides.get(b) is some(side) { _ = sides.get_or_insert(a, side == is_same_side) }
+    count = group.size
+    for Link { a, b, has_same_parity } in links {
+      if group.get(a) is some(part) { _ = group.get_or_insert(b, part == has_same_parity) }
+      if group.get(b) is some(part) { _ = group.get_or_insert(a, part == has_same_parity) }
     }
 
-    if sides.size == count { return sides }
+    if group.size == count { return group }
   }
 }
 
@@ -137,42 +148,43 @@ fn links_in(puzzle: Puzzle) -> List<Link> {
 
   var links = List<Link>()
   for _, clue in puzzle.clues {
-    if clue is :next_to(a, b) { links.push(Link { a, b, is_same_side: false }) }
+    if clue is :next_to(a, b) { links.push(Link { a, b, has_same_parity: false }) }
   }
 
   for a in things(:person, puzzle.size) {
     for b in things(:pet, puzzle.size) {
-      if puzzle.grid.has(tick(a, b)) { links.push(Link { a, b, is_same_side: true }) }
+      if puzzle.grid.has(tick(a, b)) { links.push(Link { a, b, has_same_parity: true }) }
     }
   }
 
-  // Whatever can only be on one side is linked to the first house, and so is every house.
+  // Whatever has only odd homes left, or only even ones, is linked to the first house. So is every
+  // house.
   b = Thing { kind: :house, index: 0 }
   for a in Kind.all.flat_map(kind => things(kind, puzzle.size)) {
     homes = puzzle.possible_homes(a)
-    if homes.all(home => home.index % 2 == 0) { links.push(Link { a, b, is_same_side: true }) }
-    if homes.all(home => home.index % 2 == 1) { links.push(Link { a, b, is_same_side: false }) }
+    if homes.all(home => home.index % 2 == 0) { links.push(Link { a, b, has_same_parity: true }) }
+    if homes.all(home => home.index % 2 == 1) { links.push(Link { a, b, has_same_parity: false }) }
   }
 
   links
 }
 
-// The things on the even side are one part of a group, and some from outside it.
+// The things in even houses are one part of a group, and some from outside it.
 proof fn one_part_is_even(
   answer: Answer,
   all: [Thing],
-  sides: Map<Thing, Bool>,
-  even_side: Bool,
+  group: Map<Thing, Bool>,
+  even_part: Bool,
   kind: Kind,
 ) {
-  require is_even_part(answer, sides, even_side)
+  require is_even_part(answer, group, even_part)
 
   claim even_count(answer, all, kind)
-    == even_count(answer, all.filter(thing => not sides.has(thing)), kind)
-      + all.filter(thing => sides.get(thing) == even_side).count(thing => thing.kind == kind)
+    == even_count(answer, all.filter(thing => not group.has(thing)), kind)
+      + all.filter(thing => group.get(thing) == even_part).count(thing => thing.kind == kind)
 
   if not all.is_empty() {
-    one_part_is_even(answer, all[..all.size - 1], sides, even_side, kind)
+    one_part_is_even(answer, all[..all.size - 1], group, even_part, kind)
   }
 }
 

@@ -18,7 +18,7 @@ test "a street of pairs is lopsided exactly if an odd number of them are neighbo
 }
 
 // Three pairs of neighbors leave one house of seven, and it's always an odd one.
-test "someone who can only be on one side is counted there" {
+test "someone who can only be in odd houses, or only in even ones, is counted there" {
   (residents, houses) = (things(each(Kind.person, Kind.pet), 7), things(:house, 7))
   var puzzle = Puzzle.new(7)
   for at in 0..3 {
