@@ -1,5 +1,12 @@
 // Counts a puzzle's answers by trial and error. The rules take one step at a time, so they can miss
 // a contradiction, such as three people who are all next to each other.
+//
+// Three shortcuts spot dead ends that guessing would only find by trying every order:
+// - crowding.stet: some people or pets have too few choices between them.
+// - parity.stet: neighbors can't be shared out between the odd houses and the even ones.
+// - neighbors.stet: pairs of neighbors don't fit the gaps in the street.
+// They only affect speed. Each is proved to give up only where there's no answer, and guessing
+// finds any dead end that they miss.
 import ./crowding { is_overcrowded }
 import ./marks { Clue, Kind, Thing, cross, things }
 import ./meaning { Answer }
