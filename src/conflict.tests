@@ -1,13 +1,8 @@
 import random
+import ./fixtures { puzzle_of }
 import ./marks { Clue }
 import ./model { all_answers, all_clues, answers_to }
 import ./samples { ann, ben, blue, cat, cy, dog, green, owl, red }
-
-fn puzzle_of(size: Size, clues: [Clue]) -> Puzzle {
-  var puzzle = Puzzle.new(size)
-  for number, clue in clues { puzzle.add(number, clue) }
-  puzzle
-}
 
 fn blamed(clues: [Clue]) -> List<Int>? { find(puzzle_of(3, clues)) }
 

@@ -1,7 +1,8 @@
 import random
+import ./fixtures { hard_puzzle }
 import ./marks { Clue }
 import ./model { all_clues, answers_to }
-import ./solver { hard_puzzle, quickest_clash, round_after, within_reach }
+import ./solver { quickest_clash, round_after, within_reach }
 
 // The pupil takes hints and jumps ahead, while clues come and go.
 test "a plain hint follows from the sheet and the one clue that it names" (seed: u64) {

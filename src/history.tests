@@ -1,6 +1,7 @@
 // Plays random histories through a script, and holds all that it prints to what a user could work
 // out from the lines so far, from a fresh puzzle and by brute force.
 import random
+import ./fixtures { Secret, draw_secret, hard_puzzle, puzzle_of }
 import ./marks { Clue, Mark, cross, things, tick }
 import ./model { Answer, all_answers, all_clues }
 import ./puzzle { Puzzle }
@@ -8,7 +9,7 @@ import ./reading {
   Move, Step, Supposition, clue_text, drawn, listed, mark_text, moves_in, name_lines,
 }
 import ./script { Script }
-import ./solver { cells, clash_after, hard_puzzle, quickest_clash, round_after, within_reach }
+import ./solver { cells, clash_after, quickest_clash, round_after, within_reach }
 
 type User {
   size: Size,
@@ -29,12 +30,6 @@ type User {
 
   withdrawn: Map<Int, Clue> = Map(),  // Each clue that has ever been withdrawn.
   waits: Set<(Mark, Int)> = Set(),    // Each mark that waits on a clue, with that clue's number.
-}
-
-fn puzzle_of(size: Size, clues: [Clue]) -> Puzzle {
-  var puzzle = Puzzle.new(size)
-  for number, clue in clues { puzzle.add(number, clue) }
-  puzzle
 }
 
 fn User.new(size: Size) -> User {
@@ -390,9 +385,8 @@ fn User.add_mutual_neighbors(edit self) {
 // long, so that contradictions come and go, and other clues come and go during them.
 fn play(seed: u64, size: Size) {
   var rng = random.new(seed), user = User.new(size)
-  secret = copy rng.choice(user.answers) else panic("every size has an answer")
+  Secret { answer: secret, true_clues } = draw_secret(edit rng, size)
   clues = all_clues(size)
-  true_clues = clues.filter(clue => secret.fits(clue))
   any_marks = all_marks(size)
 
   // Clues about neighbors are the likeliest to need supposing.
@@ -436,16 +430,14 @@ test "whatever the history, all that's printed is right" (seed: u64) {
 test "a full sheet comes back with its clues, however they went" (seed: u64) {
   set_time_limit(120s)
   var rng = random.new(seed), user = User.new(3)
-  secret = copy rng.choice(user.answers) else panic("every size has an answer")
-  clues = all_clues(3)
-  for _ in 0..5 {
-    user.add(rng.choice(clues.filter(clue => secret.fits(clue))) else panic("some are true"))
-  }
+  Secret { answer: secret, true_clues } = draw_secret(edit rng, 3)
+  false_clues = all_clues(3).filter(clue => not secret.fits(clue))
+  for _ in 0..5 { user.add(rng.choice(true_clues) else panic("some are true")) }
 
   user.take_all_hints()
   full = copy user.sheet
   var numbers = user.clues.keys()
-  user.add(rng.choice(clues.filter(clue => not secret.fits(clue))) else panic("some are false"))
+  user.add(rng.choice(false_clues) else panic("some are false"))
   for _ in 0..12 {
     number = 1 + rng.below(user.last_number)
     if user.clues.has(number) { user.withdraw(number) } else { user.restore(number) }

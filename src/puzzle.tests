@@ -1,7 +1,8 @@
 import random
 import ./changes { Tracker }
+import ./fixtures { draw_secret }
 import ./marks { cross, tick }
-import ./model { all_answers, all_clues, answers_to }
+import ./model { all_clues, answers_to }
 import ./old_helper { Helper }
 import ./samples { ann, ben, cat, cy, dog, owl, red }
 
@@ -30,9 +31,8 @@ fn rebuilt(puzzle: Puzzle) -> Puzzle {
 test "after every change the grid is a fresh one's, the old helper's, and true" (seed: u64) {
   var rng = random.new(seed)
   size = 1 + rng.below(4)
-  secret = rng.choice(all_answers(size)) else panic("every size has an answer")
+  true_clues = draw_secret(edit rng, size).true_clues
   clues = all_clues(size)
-  true_clues = clues.filter(clue => secret.fits(clue))
   var puzzle = Puzzle.new(size), helper = Helper.open(List.filled_by(3 * size, at => "n{at}"))
   for number in 0..20 {
     if rng.below(3) == 0 and rng.choice(puzzle.clues.keys()) is some(withdrawn) {

@@ -1,7 +1,8 @@
 import random
+import ./fixtures { hard_puzzle }
 import ./marks { cross, things }
 import ./model { answers_to }
-import ./solver { hard_puzzle, reached_by, within_reach }
+import ./solver { reached_by, within_reach }
 
 test "the marks within reach are the slow solver's, and are true" (seed: u64) {
   set_time_limit(120s)

@@ -1,4 +1,5 @@
 import random
+import ./fixtures { draw_secret }
 import ./model { all_answers, all_clues, answers_to }
 
 test "the search counts what brute force does, and leaves the grid as it was" (seed: u64) {
@@ -18,8 +19,7 @@ test "it counts the answers of larger puzzles too" (seed: u64) {
   set_time_limit(120s)
   size = each(4, 5)
   var rng = random.new(seed), puzzle = Puzzle.new(size), answers = all_answers(size)
-  secret = copy rng.choice(answers) else panic("every size has an answer")
-  clues = all_clues(size).filter(clue => secret.fits(clue))
+  clues = draw_secret(edit rng, size).true_clues
   while answers.size > 12 {
     clue = rng.choice(clues) else panic("there are clues")
     puzzle.add(puzzle.clues.size, clue)

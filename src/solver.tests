@@ -1,8 +1,6 @@
 // A slow solver, written from the words of NOTES.md. It shares only the plain rules with the
 // program, and tries every one of them in every round.
-import random
 import ./marks { Kind, Mark, Thing }
-import ./model { all_answers, all_clues }
 import ./puzzle { Puzzle }
 import ./rules { Rule }
 
@@ -106,19 +104,4 @@ pub fn Clash.check(self, size: Size, known: Set<Mark>, steps: [(Mark, Set<Mark>)
   }
 
   expect before.has(last.opposite()) and used.has_all(Set.of(given))
-}
-
-// Its clues are true of one answer. None gives a tick outright, so plain steps often stop short.
-pub fn hard_puzzle(edit rng: random.Rng, size: Size) -> Puzzle {
-  secret = copy rng.choice(all_answers(size)) else panic("every size has an answer")
-  clues = all_clues(size).filter(clue => secret.fits(clue) and clue is not :together(_, _))
-  neighbors = clues.filter(clue => clue is :next_to(_, _) | :left_of(_, _))
-  var puzzle = Puzzle.new(size)
-  for number in 0..rng.below(3 * size) {
-    if rng.choice(if rng.below(2) == 0 { clues } else { neighbors }) is some(clue) {
-      puzzle.add(number, clue)
-    }
-  }
-
-  puzzle
 }

@@ -1,8 +1,9 @@
 import random
+import ./fixtures { hard_puzzle }
 import ./marks { all_ticks, cross, tick }
 import ./puzzle { Puzzle }
 import ./samples { ann, ben, cy, green, red }
-import ./solver { cells, clash_after, hard_puzzle }
+import ./solver { cells, clash_after }
 
 expect all_ticks(3) == cells(3)
 
