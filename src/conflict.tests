@@ -1,7 +1,7 @@
 import random
 import ./fixtures { puzzle_of }
 import ./marks { Clue }
-import ./model { all_answers, all_clues, answers_to }
+import ./model { all_answers, all_clues, answers_to, check_blame }
 import ./samples { ann, ben, blue, cat, cy, dog, green, owl, red }
 
 fn blamed(clues: [Clue]) -> List<Int>? { find(puzzle_of(3, clues)) }
@@ -35,11 +35,7 @@ test "the clues that are blamed for a clash have no answer, and none is spare" (
   }
 
   numbers = find(puzzle_of(size, clues)) else panic("the clash was missed")
-  culprits = numbers.map(number => clues[number])
-  expect answers_to(size, culprits).is_empty()
-  for at in 0..culprits.size {
-    expect not answers_to(size, culprits[..at] + culprits[at + 1..]).is_empty()
-  }
+  check_blame(all_answers(size), numbers.map(number => clues[number]))
 }
 
 // Clues about neighbors are the likeliest to contradict each other without a clash.
@@ -82,12 +78,8 @@ fn check_hidden_contradiction(seed: u64, size: Size) {
   expect find(puzzle_of(size, clues[..clues.size - 1])) is none
 
   numbers = find(puzzle_of(size, clues)) else panic("the contradiction was missed")
-  culprits = numbers.map(number => clues[number])
   expect numbers.is_sorted()
-  expect answers_to(size, culprits).is_empty()
-  for at in 0..culprits.size {
-    expect not answers_to(size, culprits[..at] + culprits[at + 1..]).is_empty()
-  }
+  check_blame(all_answers(size), numbers.map(number => clues[number]))
 }
 
 test "a hidden contradiction is found, and needs each clue that's blamed" (seed: u64) {

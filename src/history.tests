@@ -3,7 +3,7 @@
 import random
 import ./fixtures { Secret, draw_secret, hard_puzzle, puzzle_of }
 import ./marks { Clue, Mark, cross, things, tick }
-import ./model { Answer, all_answers, all_clues }
+import ./model { Answer, all_answers, all_clues, check_blame }
 import ./puzzle { Puzzle }
 import ./reading {
   Move, Step, Supposition, clue_text, drawn, listed, mark_text, moves_in, name_lines,
@@ -65,8 +65,8 @@ fn User.consult(edit self, line: Str) -> List<Text> {
   reply
 }
 
-fn User.answer_count(self, clues: [Clue]) -> Int {
-  @answers.count(answer => clues.all(clue => answer.fits(clue)))
+fn User.answer_count(self) -> Int {
+  @answers.count(answer => @clues.all((_, clue) => answer.fits(clue)))
 }
 
 fn User.fresh_grid(self) -> Set<Mark> { @fresh.grid.marks() }
@@ -169,19 +169,14 @@ fn User.clues_grid_and_sheet(edit self) -> (List<Text>, Set<Mark>, List<Text>) {
 fn User.read_change(edit self, lines: [Text]) {
   @fresh = puzzle_of(@size, @clues.values())
   @reached = none
-  if @answer_count(@clues.values()) == 0 { @read_blame(lines) } else { @read_lists(lines) }
+  if @answer_count() == 0 { @read_blame(lines) } else { @read_lists(lines) }
 }
 
 fn User.read_blame(edit self, lines: [Text]) {
   expect lines[0] == "Contradiction! These clues can't all be true:"
   numbers = lines[1..].map(line => @cited(line.trim_prefix("  ")))
-  culprits = numbers.map(number => @clues[number])
-  expect numbers.is_sorted() and @answer_count(culprits) == 0
-
-  for at in 0..culprits.size {
-    expect @answer_count(culprits[..at] + culprits[at + 1..]) > 0
-  }
-
+  expect numbers.is_sorted()
+  check_blame(@answers, numbers.map(number => @clues[number]))
   @blame = copy lines
 }
 
@@ -347,7 +342,7 @@ fn User.look(edit self) {
 }
 
 fn User.verdict(edit self) -> List<Text> {
-  if @answer_count(@clues.values()) != 1 { return ["The clues have more than one answer."] }
+  if @answer_count() != 1 { return ["The clues have more than one answer."] }
   difficulty = if @fills_every_cell(@fresh_grid()) {
     "Hints solve it without supposing."
   } else if @fills_every_cell(@reach()) {

@@ -28,6 +28,19 @@ pub fn answers_to(size: Size, clues: [Clue]) -> List<Answer> {
   all_answers(size).filter(answer => clues.all(clue => answer.fits(clue)))
 }
 
+// None of these answers fits all of the blamed clues, but if any clue is left out, one fits the
+// rest.
+pub fn check_blame(answers: [Answer], culprits: [Clue]) {
+  expect not any_fits(answers, culprits)
+  for at in 0..culprits.size {
+    expect any_fits(answers, culprits[..at] + culprits[at + 1..])
+  }
+}
+
+fn any_fits(answers: [Answer], clues: [Clue]) -> Bool {
+  answers.any(answer => clues.all(clue => answer.fits(clue)))
+}
+
 fn Answer.house(self, thing: Thing) -> Int {
   match thing.kind {
     :person => @people[thing.index]
