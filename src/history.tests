@@ -6,7 +6,8 @@ import ./marks { Clue, Mark, cross, things, tick }
 import ./model { Answer, all_answers, all_clues, check_blame }
 import ./puzzle { Puzzle }
 import ./reading {
-  Move, Step, Supposition, clue_text, drawn, listed, mark_text, moves_in, name_lines,
+  Move, Step, Supposition, clue_text, drawing_height, drawn, listed, mark_text, moves_in,
+  name_lines,
 }
 import ./script { Script }
 import ./solver { cells, clash_after, quickest_clash, round_after, within_reach }
@@ -163,7 +164,7 @@ fn User.withdraw_and_restore(edit self, number: Int) {
 // This leaves out the blame, since a restored clue counts as the newest.
 fn User.clues_grid_and_sheet(edit self) -> (List<Text>, Set<Mark>, List<Text>) {
   sheet = @consult("sheet")
-  (@say("clues"), drawn(@size, @consult("grid")), sheet[..2 * @size + 2])
+  (@say("clues"), drawn(@size, @consult("grid")), sheet[..drawing_height(@size)])
 }
 
 fn User.read_change(edit self, lines: [Text]) {
@@ -331,12 +332,12 @@ fn User.look(edit self) {
   expect @say("clues") == if clues.is_empty() { ["There are no clues."] } else { clues }
 
   sheet = @consult("sheet")
-  expect drawn(@size, sheet) == @sheet and sheet[2 * @size + 2..] == (@blame else [])
+  expect drawn(@size, sheet) == @sheet and sheet[drawing_height(@size)..] == (@blame else [])
   expect @blame is not none or @reach().has_all(@sheet)
 
   drawing = @consult("grid")
   expect drawn(@size, drawing) == @fresh_grid()
-  expect drawing[2 * @size + 2..] == (@blame else []) + ["The old helper agrees."]
+  expect drawing[drawing_height(@size)..] == (@blame else []) + ["The old helper agrees."]
 
   expect @consult("check") == (@blame else @verdict())
 }

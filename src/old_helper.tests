@@ -1,14 +1,14 @@
 // These tests call the real C code.
-import ./samples { names, ann, ben, cy, dog, cat, owl, red, green, blue }
+import ./samples { name_list, ann, ben, cy, dog, cat, owl, red, green, blue }
 
 fn refusal(text: Str) -> Text {
-  helper = Helper.open(names)
+  helper = Helper.open(name_list)
   _ = helper.check(text) catch e { return e.message }
   "accepted"
 }
 
 test "the checker reads every form of clue" {
-  helper = Helper.open(names)
+  helper = Helper.open(name_list)
   expect helper.check("Ann is with dog") == :together(ann, dog)
   expect helper.check("  owl \t is in  blue ") == :together(owl, blue)
   expect helper.check("dog is not with Cy") == :apart(dog, cy)
@@ -50,7 +50,7 @@ test "names that can't be told apart are refused" {
 }
 
 fn ruled_out_by(clues: [Clue]) -> List<(Thing, Thing)> {
-  var helper = Helper.open(names)
+  var helper = Helper.open(name_list)
   for number, clue in clues { helper.add(number, clue) }
   helper.ruled_out()
 }
@@ -69,7 +69,7 @@ test "what a person can't have, nor can their pet" {
 }
 
 test "a withdrawal starts over from the other clues" {
-  var helper = Helper.open(names)
+  var helper = Helper.open(name_list)
   helper.add(1, :apart(ann, dog))
   helper.add(2, :apart(ann, cat))
   expect helper.ruled_out().has((ben, owl))

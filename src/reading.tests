@@ -59,11 +59,14 @@ pub fn listed(lines: [Text], label: Str) -> Set<Mark> {
   marks
 }
 
+// A drawing has a heading, a line for each person, a blank line, and a line for each pet.
+pub fn drawing_height(size: Size) -> Int { 2 * size + 2 }
+
 // Reads the drawing of a grid, which is these lines' start.
 pub fn drawn(size: Size, lines: [Text]) -> Set<Mark> {
   columns = lines[0].words().filter(word => word != "|").map(word => named(word))
   var marks = Set<Mark>()
-  for row in lines[1..2 * size + 2] {
+  for row in lines[1..drawing_height(size)] {
     words = row.words().filter(word => word != "|")
     for at in 1..words.size {
       cross = Mark { first: named(words[0]), second: columns[at - 1], is_tick: false }

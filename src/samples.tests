@@ -1,7 +1,15 @@
 // A small puzzle's things, which the other tests share.
 import ./marks { Thing }
+import ./wording { Names }
 
-pub const names: List<Text> = ["Ann", "Ben", "Cy", "dog", "cat", "owl", "red", "green", "blue"]
+pub const names = Names {
+  people: ["Ann", "Ben", "Cy"],
+  pets: ["dog", "cat", "owl"],
+  houses: ["red", "green", "blue"],
+}
+
+// The same, as the old helper takes them.
+pub const name_list: List<Text> = names.people + names.pets + names.houses
 
 pub const ann = Thing { kind: :person, index: 0 }
 pub const ben = Thing { kind: :person, index: 1 }

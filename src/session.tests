@@ -7,9 +7,7 @@ fn Session.say(edit self, line: Str) -> Text {
 }
 
 fn session_after(lines: [Str], is_quiet: Bool = false) -> Session {
-  names = samples.names
-  var session =
-    Session.new(Names { people: names[..3], pets: names[3..6], houses: names[6..] }, is_quiet)
+  var session = Session.new(samples.names, is_quiet)
   for line in lines { _ = session.say(line) }
   session
 }

@@ -1,18 +1,14 @@
 import ./model { all_clues }
 import ./old_helper { Helper }
-import ./samples { ann, ben, blue, cat, dog, owl, red }
-
-fn sample_names() -> Names {
-  Names { people: samples.names[..3], pets: samples.names[3..6], houses: samples.names[6..] }
-}
+import ./samples { ann, ben, blue, cat, dog, name_list, names, owl, red }
 
 test "the checker reads back every clue as it's printed" {
-  helper = Helper.open(samples.names)
-  for clue in all_clues(3) { expect helper.check(sample_names().clue(clue)) == clue }
+  helper = Helper.open(name_list)
+  for clue in all_clues(3) { expect helper.check(names.clue(clue)) == clue }
 }
 
 test "the checker accepts just the model's clues, and they all make sense" {
-  helper = Helper.open(samples.names)
+  helper = Helper.open(name_list)
   everything = Kind.all.flat_map(kind => things(kind, 3))
   var accepted = Set<Clue>()
   for a in everything {
@@ -20,7 +16,7 @@ test "the checker accepts just the model's clues, and they all make sense" {
       var clues: List<Clue> = [:together(a, b), :apart(a, b), :next_to(a, b), :left_of(a, b)]
       for c in everything { clues.push(:either(a, b, c)) }
       for clue in clues {
-        accepted.add(helper.check(sample_names().clue(clue)) catch _ { continue })
+        accepted.add(helper.check(names.clue(clue)) catch _ { continue })
       }
     }
   }
@@ -31,13 +27,12 @@ test "the checker accepts just the model's clues, and they all make sense" {
 
 test "marks are listed by row, with the ticks first" {
   marks = [cross(ann, owl), cross(red, ann), tick(ben, blue), cross(ann, dog)]
-  expect sample_names().list(marks)
-    == ["Ben is in blue", "Ann is not with dog, owl", "Ann is not in red"]
+  expect names.list(marks) == ["Ben is in blue", "Ann is not with dog, owl", "Ann is not in red"]
 }
 
 test "the grid shows ticks, crosses, blanks and clashes" {
   marks = Set.of([tick(ann, cat), cross(ben, red), tick(owl, blue), cross(owl, blue)])
-  expect sample_names().grid(marks).join("\n") == """
+  expect names.grid(marks).join("\n") == """
          red  green  blue  |  dog  cat  owl
     Ann  .    .      .     |  .    O    .
     Ben  x    .      .     |  .    .    .
