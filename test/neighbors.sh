@@ -1,12 +1,7 @@
 #!/bin/sh
 # People who each live next to a different pet. Trying every order of the pairs would take minutes.
 set -eu
-
-# Runs standard input within five seconds. The limit is on processor time, so that it doesn't matter
-# what else the machine is doing.
-run() {
-  (ulimit -t 5; "$PROGRAM" --quiet) > out
-}
+. "$(dirname "$0")/limits.sh"
 
 cat > pairs <<END
 Ann is next to dog
@@ -21,7 +16,7 @@ Ivy is next to bee
 END
 
 # With 9 houses, the five people in odd houses would need five pets in even ones.
-run <<END
+run_within 5 <<END
 people Ann Ben Cy Di Ed Flo Gus Hal Ivy
 pets dog cat owl fish hen rat pig fox bee
 houses h1 h2 h3 h4 h5 h6 h7 h8 h9
@@ -35,7 +30,7 @@ END
 
 # With 10, Jo can't be with the eel, but can be in h1.
 echo 'Jo is with eel or h1' >> pairs
-run <<END
+run_within 5 <<END
 people Ann Ben Cy Di Ed Flo Gus Hal Ivy Jo
 pets dog cat owl fish hen rat pig fox bee eel
 houses h1 h2 h3 h4 h5 h6 h7 h8 h9 h10
@@ -48,7 +43,7 @@ awk '{ print "Added clue " NR ": " $0 }' pairs | diff - out
 names='people p1 p2 p3 p4 p5 p6 p7 p8 p9 p10
 pets a1 a2 a3 a4 a5 a6 a7 a8 a9 a10
 houses h1 h2 h3 h4 h5 h6 h7 h8 h9 h10'
-run <<END
+run_within 5 <<END
 $names
 $(seq 8 | sed 's/.*/add p& is next to a&/')
 add p9 is with a9
@@ -59,7 +54,7 @@ END
 test "$(grep -c '^  clue ' out)" = 11
 
 # In this order, an early guess leaves a gap like that.
-run <<END
+run_within 5 <<END
 $names
 add p3 is next to a3
 add a9 is next to p6
@@ -114,7 +109,7 @@ street() {
 
 for seed in $(seq 32); do
   street "$seed" > clues
-  run < clues || { echo "too slow:"; cat clues; exit 1; }
+  run_within 5 < clues || { echo "too slow:"; cat clues; exit 1; }
   if grep -q '^Contradiction!' out; then echo '# no answer'; else echo '# an answer'; fi > found
   tail -n 1 clues | diff - found || { cat clues; exit 1; }
 done

@@ -1,6 +1,7 @@
 #!/bin/sh
 # A puzzle with 6 houses that needs several suppositions. Each reply has to come within a second.
 set -eu
+. "$(dirname "$0")/limits.sh"
 
 cat > puzzle <<END
 people p0 p1 p2 p3 p4 p5
@@ -27,26 +28,20 @@ add a2 is next to h3
 add p1 is left of a2
 END
 
-# Loads the puzzle and runs standard input, within this many seconds. The limit is on processor time,
-# so that it doesn't matter what else the machine is doing.
-run_within() {
-  (ulimit -t "$1"; "$PROGRAM" --quiet puzzle -) > out
-}
-
-echo check | run_within 1
+echo check | run_within 1 puzzle -
 grep -qx 'Hints solve it by supposing.' out
 
 # These are all of the 108 cells' hints, and one more.
-yes hint | head -n 109 | run_within 3
+yes hint | head -n 109 | run_within 3 puzzle -
 test "$(grep -c '^  suppose: ' out)" -gt 1
 test "$(tail -n 1 out)" = 'The puzzle is solved!'
 last_mark=$(sed -n 's/^Hint: //p' out | tail -n 1)
 
-echo "why $last_mark" | run_within 1
+echo "why $last_mark" | run_within 1 puzzle -
 grep -q '^  suppose: ' out
 
 # The first clue is spare, but without the second there's more than one answer.
-printf 'mark %s\nwithdraw 1\nwithdraw 2\n' "$last_mark" | run_within 1
+printf 'mark %s\nwithdraw 1\nwithdraw 2\n' "$last_mark" | run_within 1 puzzle -
 cat > expected <<END
 Marked: $last_mark
 Withdrew clue 1: a5 is next to a3
@@ -55,5 +50,5 @@ Withdrew clue 2: p1 is next to p0
 END
 tail -n 4 out | diff expected -
 
-printf 'mark %s\nwithdraw 2\nrestore 2\n' "$last_mark" | run_within 1
+printf 'mark %s\nwithdraw 2\nrestore 2\n' "$last_mark" | run_within 1 puzzle -
 test "$(tail -n 1 out)" = "  Back on the sheet: $last_mark"
