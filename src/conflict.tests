@@ -11,13 +11,13 @@ test "a clue that has no part in the clash isn't blamed" {
     == [0, 2, 3]
 }
 
-test "nor is a clue that was only a detour" {
+test "a clue that was only a detour isn't blamed" {
   expect blamed([:apart(ann, cat), :either(ann, dog, owl), :apart(ann, owl), :apart(ann, dog)])
     == [0, 2, 3]
   expect blamed([:apart(ann, green), :together(ann, blue), :left_of(ann, ben)]) == [1, 2]
 }
 
-test "nor is one that only brings another contradiction to light" {
+test "a clue that only brings another contradiction to light isn't blamed" {
   two_pets: List<Clue> = [ann, ben, cy].map(person => Clue.either(person, dog, cat))
   expect find(puzzle_of(5, [Clue.apart(ann, dog)] + two_pets)) == [1, 2, 3]
 }
@@ -87,7 +87,7 @@ test "a hidden contradiction is found, and needs each clue that's blamed" (seed:
   check_hidden_contradiction(seed, each(3, 4))
 }
 
-test "so is one among five houses" (seed: u64) {
+test "a hidden contradiction among five houses is found, with no spare clue" (seed: u64) {
   set_time_limit(120s)
   check_hidden_contradiction(seed, 5)
 }

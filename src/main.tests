@@ -43,7 +43,7 @@ test "a refused line is reported, and the rest still run" with scenarios {
   })
 }
 
-test "so is a restore that's refused" with scenarios {
+test "a refused restore is reported, and the rest still run" with scenarios {
   with_tool(() => {
     expect run_command("--quiet names -", input: "add Ann is in red\nrestore 1\nrestore 2\nclues")
       == CommandResult {

@@ -15,7 +15,7 @@ test "the search counts what brute force does, and leaves the grid as it was" (s
 }
 
 // The clues are true of one answer, and there are enough of them that counting the rest is quick.
-test "it counts the answers of larger puzzles too" (seed: u64) {
+test "the search counts what brute force does with four and five houses" (seed: u64) {
   set_time_limit(120s)
   size = each(4, 5)
   var rng = random.new(seed), puzzle = Puzzle.new(size), answers = all_answers(size)

@@ -235,7 +235,7 @@ test "a clue that goes and comes back during a contradiction gives its marks no 
     == "Withdrew clue 3: Cy is not with dog\n  The grid is unchanged."
 }
 
-test "but a mark gets one if it also relied on a clue that's still withdrawn" {
+test "a mark gets `=` if it relied on a restored clue and on one that's still withdrawn" {
   var session = session_after([
     "add Ann is not in red",
     "add Ann is not in green",
