@@ -38,8 +38,9 @@ $(sed 's/^/add /' pairs)
 END
 awk '{ print "Added clue " NR ": " $0 }' pairs | diff - out
 
-# The odd and even houses add up here, but taking h4 and h7 leaves two gaps of three. Only six
-# pairs of neighbors fit, so seven are blamed.
+# The odd and even houses add up here, but taking h4 and h7 leaves gaps of three, two and three
+# houses, which each hold only two pairs of neighbors. So 11 clues are blamed: seven of the pairs,
+# and the four clues that fill h4 and h7.
 names='people p1 p2 p3 p4 p5 p6 p7 p8 p9 p10
 pets a1 a2 a3 a4 a5 a6 a7 a8 a9 a10
 houses h1 h2 h3 h4 h5 h6 h7 h8 h9 h10'
@@ -52,6 +53,7 @@ add p9 is in h4
 add p10 is in h7
 END
 test "$(grep -c '^  clue ' out)" = 11
+test "$(grep -c '^  clue .* is next to ' out)" = 7
 
 # In this order, an early guess leaves a gap like that.
 run_within 5 <<END
@@ -85,6 +87,23 @@ street() {
     shuffle(items, size)
   }
   function link(a, words, b) { clues[++count] = pick(2) == 1 ? a words b : b words a }
+  # Neighbors fill the free houses two at a time, so each run of those has to have an even length.
+  function has_odd_gap(    at, gap) {
+    for (at = 1; at <= size; at++) {
+      if (!(("h" at) in taken)) gap++
+      else if (gap % 2 == 1) return 1
+      else gap = 0
+    }
+    return gap % 2 == 1
+  }
+  function has_answer() {
+    # Whoever has a choice can live with their pet or be a neighbor, whichever fills the street.
+    if (form == 3) return 1
+    if (form == 2) return !has_odd_gap()
+
+    # Those who live with their pets can go at one end, which leaves a single gap.
+    return (size - at_home) % 2 == 0
+  }
   BEGIN {
     srand(seed); size = 9 + seed % 2; form = int(seed / 2) % 4
     names("people", "p", people); names("pets", "a", pets); names("houses", "h", houses)
@@ -99,11 +118,7 @@ street() {
     }
     shuffle(clues, count)
     for (at = 1; at <= count; at++) print "add", clues[at]
-
-    # Neighbors fill the other houses two at a time. Whoever has a choice can be a neighbor too.
-    odd = form == 3 ? 0 : (size - at_home) % 2
-    if (form == 2) for (at = 1; at <= size; at++) if (("h" at) in taken) { odd += free % 2; free = 0 } else free++
-    print odd ? "# no answer" : "# an answer"
+    print has_answer() ? "# an answer" : "# no answer"
   }'
 }
 
