@@ -108,7 +108,11 @@ pub fn among(puzzle: Puzzle, marks: Set<Mark>) -> Set<Mark> {
   marks.filter(mark => trail.has(mark))
 }
 
-// The steps from the clues to a mark, or no steps if it isn't within reach.
+// The steps from the clues to a mark, or no steps if it isn't within reach. They're found in the
+// first of these ways that applies:
+// 1. From the grid's own reasons, if it has filled the mark's cell.
+// 2. By supposing a cross's own tick, if that leads from the grid to a clash.
+// 3. By supposing every tick, and then pruning the suppositions that the mark can do without.
 pub fn steps_to(puzzle: Puzzle, mark: Mark) -> List<Rule> {
   claim if puzzle.has_answer() and is_within_reach(puzzle, mark) {
     any step in result { step.gives == mark }
@@ -132,18 +136,27 @@ pub fn steps_to(puzzle: Puzzle, mark: Mark) -> List<Rule> {
   if is_filled(puzzle, mark) { return puzzle.grid.trail.steps_behind([mark]) }
 
   book = Rulebook.new(puzzle.grid.rules)
-  ticks = all_ticks(puzzle.size)
-  known = puzzle.grid.marks()
-  prove every given in known { is_within_reach(puzzle, given) }
-  proof no_clash_is_within_reach(puzzle, unbounded(known))
-  prove is_settled(book.rules, unbounded(known))
-  if ticks.has(mark.opposite()) and book.suppose(known, mark.opposite()) is some(own) {
-    var trail = copy puzzle.grid.trail
-    _ = trail.apply(own.step)
-    return trail.steps_behind([mark])
-  }
+  steps_by_own_tick(puzzle, book, mark) else steps_by_pruning(puzzle, book, mark)
+}
 
-  var steps = by_supposing(puzzle, book, ticks).steps_behind([mark])
+// The grid's steps that the clash needs, and then the one supposition. Returns none for a tick, and
+// for a cross whose tick can stand.
+fn steps_by_own_tick(puzzle: Puzzle, book: Rulebook, mark: Mark) -> List<Rule>? {
+  proved require book.rules == puzzle.grid.rules
+
+  if not all_ticks(puzzle.size).has(mark.opposite()) { return none }
+  known = puzzle.grid.marks()
+  proof grid_is_ready_for_supposing(puzzle, known)
+  own = try book.suppose(known, mark.opposite())
+  var trail = copy puzzle.grid.trail
+  _ = trail.apply(own.step)
+  trail.steps_behind([mark])
+}
+
+fn steps_by_pruning(puzzle: Puzzle, book: Rulebook, mark: Mark) -> List<Rule> {
+  proved require book.rules == puzzle.grid.rules
+
+  var steps = by_supposing(puzzle, book, all_ticks(puzzle.size)).steps_behind([mark])
 
   // A supposition may be used only because it came first, so each is left out if it can be.
   for spare in supposed_in(steps) {
@@ -215,6 +228,18 @@ proof fn grid_agrees_with_reach(puzzle: Puzzle) {
   } by {
     marks_within_reach_are_true(puzzle, answer)
   }
+}
+
+// `Rulebook.suppose` misses no clash from marks like these.
+proof fn grid_is_ready_for_supposing(puzzle: Puzzle, known: Set<Mark>) {
+  require every mark: Mark { known.has(mark) == puzzle.grid.has(mark) }
+
+  claim is_settled(puzzle.grid.rules, unbounded(known))
+  claim if puzzle.has_answer() { has_no_clash(unbounded(known)) }
+
+  grid_agrees_with_reach(puzzle)
+  prove every mark in known { is_within_reach(puzzle, mark) }
+  no_clash_is_within_reach(puzzle, unbounded(known))
 }
 
 pub proof fn no_clash_is_within_reach(puzzle: Puzzle, marks: SpecSet<Mark>) {
