@@ -14,6 +14,13 @@ pub fn things(kind: Kind, size: Size) -> List<Thing> {
   List.filled_by(size, index => Thing { kind, index })
 }
 
+// The people, then the pets, and then the houses.
+pub fn all_things(size: Size) -> List<Thing> {
+  claim every thing: Thing { result.has(thing) == (thing.index < size) }
+
+  things(:person, size) + things(:pet, size) + things(:house, size)
+}
+
 // Two things are "with" each other if they share a house. A house is with whatever lives in it.
 pub type Clue =
   | together(Thing, Thing)
@@ -70,7 +77,7 @@ pub spec fn Mark.is_a_tick_in(self, size: Size) -> Bool {
 pub fn all_ticks(size: Size) -> List<Mark> {
   claim every mark: Mark { result.has(mark) == mark.is_a_tick_in(size) }
 
-  everything = Kind.all.flat_map(kind => things(kind, size))
+  everything = all_things(size)
   pairs =
     everything.flat_map(first => everything.map(second => Mark { first, second, is_tick: true }))
   prove every mark: Mark {

@@ -1,6 +1,6 @@
 // Spots clues that can't share the street out between its odd houses and its even ones, as when
 // nine people each live next to a different pet. Guessing only finds that by trying every order.
-import ./marks { Kind, Mark, Thing, things, tick }
+import ./marks { Kind, Mark, Thing, all_things, things, tick }
 import ./meaning { Answer }
 import ./puzzle { Puzzle, marks_are_true }
 
@@ -47,8 +47,7 @@ pub fn is_lopsided(puzzle: Puzzle) -> Bool {
   claim if result { not puzzle.has_answer() }
 
   links = links_in(puzzle)
-  var remaining =
-    things(:person, puzzle.size) + things(:pet, puzzle.size) + things(:house, puzzle.size)
+  var remaining = all_things(puzzle.size)
 
   // Each surplus that the remaining things could have, to make up for the groups so far.
   var wanted = Set.of([Surplus { people: 0, pets: 0 }])
@@ -157,10 +156,10 @@ fn links_in(puzzle: Puzzle) -> List<Link> {
     }
   }
 
-  // Whatever has only odd homes left, or only even ones, is linked to the first house. So is every
-  // house.
+  // Whatever can only be in odd houses, or only in even ones, is linked to the first house. So is
+  // every house.
   b = Thing { kind: :house, index: 0 }
-  for a in Kind.all.flat_map(kind => things(kind, puzzle.size)) {
+  for a in all_things(puzzle.size) {
     homes = puzzle.possible_homes(a)
     if homes.all(home => home.index % 2 == 0) { links.push(Link { a, b, has_same_parity: true }) }
     if homes.all(home => home.index % 2 == 1) { links.push(Link { a, b, has_same_parity: false }) }
@@ -192,7 +191,7 @@ proof fn one_part_is_even(
 proof fn even_houses_are_filled(answer: Answer, size: Size, kind: Kind) {
   require answer.has_size(size)
 
-  spec all = things(:person, size) + things(:pet, size) + things(:house, size)
+  spec all = all_things(size)
   claim even_count(answer, all, kind) == even_count(answer, all, :house)
 
   residents = all.filter(thing => thing.kind == kind and is_even(answer, thing))

@@ -1,6 +1,6 @@
 // Every step of reasoning that the command can take, spelled out as "these marks give that one".
 // A rule never needs a mark to be absent, so the order of the steps can't change where they end.
-import ./marks { Clue, Kind, Mark, Thing, cross, is_cell, things, tick }
+import ./marks { Clue, Kind, Mark, Thing, all_things, cross, is_cell, things, tick }
 import ./meaning { Answer }
 import ./trail { Trail }
 
@@ -106,10 +106,8 @@ fn all_pairs(size: Size) -> List<(Thing, Thing)> {
     }
   }
 
-  everything = Kind.all.flat_map(kind => things(kind, size))
+  everything = all_things(size)
   var pairs = List<(Thing, Thing)>()
-  prove every thing: Thing { thing.index >= size or everything.has(thing) }
-
   for row, a in everything {
     for b in everything {
       invariant every first in everything[..row] {

@@ -8,7 +8,7 @@
 // They only affect speed. Each is proved to give up only where there's no answer, and guessing
 // finds any dead end that they miss.
 import ./crowding { is_overcrowded }
-import ./marks { Clue, Kind, Thing, cross, things }
+import ./marks { Clue, Kind, Thing, all_things, cross, things }
 import ./meaning { Answer }
 import ./neighbors
 import ./parity { is_lopsided }
@@ -128,7 +128,7 @@ fn all_questions(size: Size) -> List<Question> {
     result.has(question) == (question.thing.index < size and question.thing.kind != question.kind)
   }
 
-  everything = Kind.all.flat_map(kind => things(kind, size))
+  everything = all_things(size)
   questions = everything.flat_map(thing => Kind.all.map(kind => Question { thing, kind }))
   prove every question: Question { questions.has(question) == everything.has(question.thing) }
 

@@ -1,3 +1,4 @@
+import ./marks { all_things }
 import ./model { all_clues }
 import ./old_helper { Helper }
 import ./samples { ann, ben, blue, cat, dog, name_list, names, owl, red }
@@ -9,7 +10,7 @@ test "the checker reads back every clue as it's printed" {
 
 test "the checker accepts just the model's clues, and they all make sense" {
   helper = Helper.open(name_list)
-  everything = Kind.all.flat_map(kind => things(kind, 3))
+  everything = all_things(3)
   var accepted = Set<Clue>()
   for a in everything {
     for b in everything {
