@@ -93,7 +93,8 @@ pub spec fn every_mark() -> [Mark] {
 
   claim every mark: Mark { result.has(mark) }
 
-  indexes = range_list(0, (1 << 56) + 1)
+  // A thing's index is a Size, so these are all that there can be.
+  indexes = range_list(0, Size.largest() + 1)
   everything =
     Kind.all.flat_map(kind => indexes.map(index => Thing { kind, index: Size.of(index) else 0 }))
   prove every thing: Thing { everything.has(thing) } by {

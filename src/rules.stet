@@ -63,7 +63,10 @@ pub fn of_grid(size: Size) -> List<Rule> {
   }
 
   claim every rule in result { rule.basis is not :clue(_) | :supposed(_) }
-  claim size <= 1 << 48
+
+  // No list could hold the rules of a larger puzzle. solution.stet relies on that, to list an
+  // answer.
+  claim size <= Size.max_items()
 
   claim every trail: Trail {
     if trail.obeys_all(result) { has_drawn_conclusions(trail, size) }
@@ -99,7 +102,7 @@ pub fn of_grid(size: Size) -> List<Rule> {
 // Each cell of the grid comes twice, once for its row and once for its column.
 fn all_pairs(size: Size) -> List<(Thing, Thing)> {
   claim every pair in result { is_cell(size, pair.0, pair.1) }
-  claim size <= 1 << 48
+  claim size <= Size.max_items()
   claim every a: Thing {
     every b: Thing {
       if is_cell(size, a, b) { result.has((a, b)) }

@@ -61,14 +61,16 @@ spec fn homes(trail: Trail, size: Size, kind: Kind) -> [Int] {
   range_list(0, size).map(at => Int(partner(trail, size, nth(kind, at), :house).index))
 }
 
+// An Answer's lists are ordinary ones, which can only hold so many items. Every puzzle is within
+// that bound, as `rules.of_grid` claims.
 pub spec fn answer_in(trail: Trail, size: Size) -> Answer {
-  require size <= 1 << 48
+  require size <= Size.max_items()
 
   Answer { people: homes(trail, size, :person), pets: homes(trail, size, :pet) }
 }
 
 pub proof fn finished_grid_is_an_answer(trail: Trail, size: Size) {
-  require size <= 1 << 48, is_finished(trail, size)
+  require size <= Size.max_items(), is_finished(trail, size)
 
   claim trail.spells_out(size, answer_in(trail, size))
 
