@@ -1,180 +1,188 @@
 # Taking back a clue
 
-A helper for logic puzzles that match people to pets and houses. It records a reason for every mark
-in the grid, so withdrawing a clue withdraws just the marks that have no other reason. It also gives
-hints, and names the clues behind a contradiction.
+This program helps a school puzzle club to write and solve logic puzzles that match people to pets and
+houses. You type clues, and it fills in a grid with *marks*: a tick where two things go together, and a
+cross where they can't. It records a reason for every mark, so when you take a clue back, only the marks
+that have no other reason go with it. It also gives hints, and names the clues behind a contradiction.
 
 The club's older C helper, in legacy/, still reads and checks each clue. It gets every addition and
-withdrawal too, and any difference between its grid and the new one is printed.
+withdrawal too, and the program tells you if the crosses in the two grids ever differ.
 
-## Running it
-Build it with `stet build`, which needs a C compiler. Keep tmp/main.foreign beside tmp/main.
+## Writing a puzzle
+Build the program with `stet build`, which needs a C compiler. That writes tmp/main, and tmp/main.foreign,
+which has to stay beside it. Then give it the names, and add and withdraw some clues:
 
-    tmp/main <<END
-    people Ann Ben Cy
-    pets dog cat owl
-    houses red green blue
-    add Ann is with dog
-    add Ann is not with cat
-    withdraw 1
-    hint
-    add cat is with Ann
-    END
+```sh
+tmp/main <<END
+people Ann Ben Cy
+pets dog cat owl
+houses red green blue
+add Ann is with dog
+add Ann is not with cat
+withdraw 1
+add cat is with Ann
+END
+```
 
-In its output, `+` is a new mark, `-` is one that went, and `=` is one that found another reason.
+In its replies, `+` is a new mark, `-` is one that went, and `=` is one that found another reason.
 
-    Added clue 1: Ann is with dog
-      + Ann is with dog
-      + Ann is not with cat, owl
-      + Ben is not with dog
-      + Cy is not with dog
-    Added clue 2: Ann is not with cat
-      The grid is unchanged.
-    Withdrew clue 1: Ann is with dog
-      - Ann is with dog
-      - Ann is not with owl
-      - Ben is not with dog
-      - Cy is not with dog
-      = Ann is not with cat
-    Hint: Ann is not with cat
-      reason: clue 2: Ann is not with cat
-    Added clue 3: cat is with Ann
-    Contradiction! These clues can't all be true:
-      clue 2: Ann is not with cat
-      clue 3: cat is with Ann
+```text
+Added clue 1: Ann is with dog
+  + Ann is with dog
+  + Ann is not with cat, owl
+  + Ben is not with dog
+  + Cy is not with dog
+Added clue 2: Ann is not with cat
+  The grid is unchanged.
+Withdrew clue 1: Ann is with dog
+  - Ann is with dog
+  - Ann is not with owl
+  - Ben is not with dog
+  - Cy is not with dog
+  = Ann is not with cat
+Added clue 3: cat is with Ann
+Contradiction! These clues can't all be true:
+  clue 2: Ann is not with cat
+  clue 3: cat is with Ann
+```
 
-A pupil can load a puzzle without seeing its answer, and then type `hint`, `mark` and `sheet`:
+## Solving a puzzle
+A pupil works on a *sheet*, which starts blank, and holds their hints and their own marks. In this
+example, `--quiet` hides the grid's changes, which would give the answer away. The program reads the
+puzzle's file, and then `-` has it read what's typed.
 
-    tmp/main --quiet puzzles/street.txt -
+```sh
+tmp/main --quiet puzzles/street.txt - <<END
+hint
+mark Cy is in green
+mark Ann is in white
+END
+```
 
-When no plain step is left, a hint supposes a tick, follows it to a clash (a cell with both a tick and
-a cross), and crosses that tick out. A mark is *within reach* if plain steps and suppositions give it
-from the clues. The grid never supposes, so the sheet can have more marks than the grid.
+```text
+Added clue 1: Ann is left of Ben
+Added clue 2: Ben is left of owl
+Added clue 3: Cy is next to red
+Added clue 4: dog is next to owl
+Added clue 5: Di is not with dog
+Added clue 6: fish is with Ann or Cy
+Added clue 7: Cy is not with fish
+Hint: Ann is not in white
+  reason: clue 1: Ann is left of Ben
+Marked: Cy is in green
+Not marked: the clues say otherwise.
+```
 
-    Hint: Ben is not in blue
-      suppose: Ben is in blue
-      then: Ben is not in red
-        reason: a tick crosses out the rest of its row and column
-        using: Ben is in blue
-      then: Ben is not in green
-        reason: a tick crosses out the rest of its row and column
-        using: Ben is in blue
-      then: Cy is in red
-        reason: it's the only choice left
-        using: Ann is not in red
-        using: Ben is not in red
-      then: Cy is not in red
-        reason: clue 1: Ben is next to Cy
-        using: Ben is not in green
-      but: Cy is in red
+That puzzle only needs *plain steps*, each of which comes from one clue or from how the grid works. When
+no plain step is left, a hint *supposes* a tick, follows it by plain steps to a clash (a cell with both a
+tick and a cross), and puts just the cross for that tick on the sheet. This smaller puzzle needs that:
 
+```sh
+tmp/main --quiet <<END
+people Ann Ben Cy
+pets dog cat owl
+houses red green blue
+add Ben is next to Cy
+add Ann is not in red
+hint
+hint
+END
+```
+
+```text
+Added clue 1: Ben is next to Cy
+Added clue 2: Ann is not in red
+Hint: Ann is not in red
+  reason: clue 2: Ann is not in red
+Hint: Ben is not in blue
+  suppose: Ben is in blue
+  then: Ben is not in red
+    reason: a tick crosses out the rest of its row and column
+    using: Ben is in blue
+  then: Ben is not in green
+    reason: a tick crosses out the rest of its row and column
+    using: Ben is in blue
+  then: Cy is in red
+    reason: it's the only choice left
+    using: Ann is not in red
+    using: Ben is not in red
+  then: Cy is not in red
+    reason: clue 1: Ben is next to Cy
+    using: Ben is not in green
+  but: Cy is in red
+```
+
+A mark is *within reach* if plain steps and suppositions, in any order, give it from the current clues.
+The grid takes only plain steps, so the sheet can have marks that the grid lacks or has lost.
+
+## The commands
 | Line | What it does |
 |-|-|
-| `people`, `pets`, `houses` and their names | These come first, and have the same length. Houses go from left to right. |
-| `add CLUE` | `A is with B`, `A is not with B`, `A is with B or C`, `A is next to B` or `A is left of B`. You can write `in` for `with`. |
-| `withdraw NUMBER` | Takes a clue back, and rubs off the sheet what's no longer within reach. |
-| `restore NUMBER` | Brings a withdrawn clue back under its old number, with the marks that were rubbed off or left off since it went. Unless that leaves a contradiction, a mark that isn't within reach stays off, and waits on the other withdrawn clues. |
-| `clues`, `grid` | Lists the clues, or draws the grid: `O` is a tick, `x` a cross, and `!` both. |
+| `people`, `pets`, `houses` and their names | These three lists come first, and have the same length. Houses go from left to right. |
+| `add CLUE` | Adds `A is with B`, `A is not with B`, `A is with B or C`, `A is next to B` or `A is left of B`. You can write `in` for `with`. |
+| `withdraw NUMBER` | Takes a clue back, and rubs off the sheet just the marks that are no longer within reach. |
+| `restore NUMBER` | Brings a withdrawn clue back under its old number, with the marks that were waiting on it. |
+| `clues` | Lists the current clues. |
+| `grid`, `sheet` | Draws the grid or the sheet: `O` is a tick, `x` a cross, and `!` both. During a contradiction, it then names the blamed clues, even with `--quiet`. |
 | `check` | Says whether the clues have exactly one answer, and if so, whether hints solve it. |
-| `why A is [not] with B` | Traces a mark that's within reach back to the clues. |
-| `hint` | Puts one more mark on the pupil's sheet, and says why. |
+| `hint` | Puts one more mark on the sheet, and says why. |
 | `mark A is [not] with B` | Puts the pupil's own mark on the sheet, if it's within reach. |
-| `sheet` | Draws the pupil's sheet. During a contradiction, it then names the blamed clues, as `grid` does, even with `--quiet`. |
+| `why A is [not] with B` | Traces a mark that's within reach back to the clues. |
 
-It exits with 1 if a line was refused, 2 if input couldn't be read or an option is wrong, 3 if output
-was lost, and 4 if the two grids ever differed. A 2 or a 3 ends the run at once. Otherwise 4 comes
+NOTES.md has the finer rules, such as which marks wait on a clue, and which hint comes first.
+
+The program exits with 1 if a line was refused, 2 if input couldn't be read or an option is wrong, 3 if
+output was lost, and 4 if the two grids ever differed. A 2 or a 3 ends the run at once. Otherwise 4 comes
 before 1.
 
-There's no limit on size, but it's made for puzzles that people solve. Entering four clues a house and
-taking every plain hint took 0.2 s with 8 houses, 19 s with 20, and 145 s and 115 MB with 30. A reply
-that has to suppose took under 0.1 s with 6 houses, about 0.3 s with 20, and 1 to 3 s with 30.
+## How fast it is
+There's no limit on size, but the program is made for puzzles that people solve. Entering a puzzle and
+taking every plain hint took 0.2 s with 8 houses, 19 s with 20, and 145 s with 30.
 
-Each addition or restore searches for an answer. Putting each person next to a different pet took under
-0.5 s in all with 9 or 10 houses, in any order, and 2 s with 15. But some clues are still slow. **The
-smallest puzzle that's known to be slow** is puzzles/slow.txt, whose last `add` takes 2.5 s. It has 7
-houses, and puts three people next to a pet and the other four left of one, all different, with four
-more clues that each give a cross. Just putting three people next to a pet and all the rest left of one
-takes 2 s with 8 houses, and about 35 s with 9. With 6 houses, a search for slow clues reached 0.7 s.
+Each addition or restore searches for an answer, and some clues make that slow. **The smallest puzzle
+that's known to be slow** is puzzles/slow.txt, whose last `add` takes 2.5 s. It has 7 houses, and puts
+three people next to a pet and the rest left of one. With 9 houses, such clues take about 35 s.
 
 ## What's proved
-These hold for every size of puzzle, and every history of additions, withdrawals and restores. A *rule*
-is one plain step, from a clue or from how the grid works.
+`stet prove` shows that these hold for every size of puzzle, and every history of commands.
 
-Clues
-- `add` adds the clue that the checker read, `withdraw` takes back the one that it names, and `restore`
-  brings that one back under the same number. Nothing else changes the clues, and only `add` uses up a
-  number.
-- `restore` is accepted exactly for the number of a withdrawn clue.
-- A refused command changes nothing. The three lists of names aren't commands: one that's refused for
-  not matching the others is kept, so that you can mend those.
-- Withdrawing a clue and restoring it straight away leaves the same clues, and the same marks in the
-  grid and on the sheet, even during a contradiction. The reasons that are given for them may differ.
-- The program always knows whether the clues have an answer, even if no single step shows it, and
-  blames some exactly when they have none. The blamed clues are current, and can't all be true. Leave
-  any one out, and the rest of them have an answer.
+- **Taking a clue back leaves no trace in the grid.** The grid has exactly the marks that plain steps give
+  from the current clues, however those came and went, and no mark's reasoning is circular.
+- **No mark is wrong.** Every mark in the grid, on the sheet or within reach is true of every answer that
+  fits the clues. During a contradiction there's no answer, so no mark can be trusted.
+- **Every contradiction is found.** Clues are blamed exactly when there's no answer. They can't all be
+  true, but if you leave out any one of them, the rest can.
+- **The clues change only as you ask.** `add`, `withdraw` and `restore` each change just their own clue, and
+  a refused command changes nothing. The three lists of names don't count as commands.
+- **The pupil's work isn't lost.** No command rubs off a mark that's still within reach. A mark is on the
+  sheet whenever all the clues that it was made with are current. Withdrawing a clue and restoring it
+  straight away leaves the same clues, and the same marks in the grid and on the sheet.
+- **Hints follow from what the pupil can see.** A hint is one plain step or one supposition from the sheet.
+  While the clues have an answer, hints go on until the sheet has every mark that's within reach, and
+  `mark` accepts exactly those marks.
+- **`why` leaves no gaps.** While the clues have an answer, it finds steps to any mark that's within reach,
+  and each step uses only the ones before it.
+- **The old helper is kept in step.** It gets just the additions and withdrawals that the grid gets. Their
+  crosses are compared after each one, and any difference is noted.
 
-The grid
-- The same clues always give the same marks. So after a withdrawal, the grid is exactly the one that
-  the remaining clues give alone.
-- The grid has every mark that the rules give from the current clues. Each mark's reason is a rule and
-  never a supposition, and no reasoning is circular.
-- Every mark in the grid, on the sheet or within reach is true of every answer that fits the clues. So
-  a cell of the grid only gets both a tick and a cross if there's no answer. During a contradiction,
-  no mark can be trusted, and the sheet may have some from a clue that has gone.
-- The marks for `+` and `-` are exactly those that came and went since they were last listed. They're
-  worked out after every change, except with `--quiet` or during a contradiction.
-- The old helper gets each addition and withdrawal that the new grid gets, and no others. A restore
-  counts as an addition. The two grids' crosses are compared after each one. A difference is noted
-  exactly when there is one, and is never forgotten.
-
-The sheet, hints and `why`
-- While the clues have an answer, the sheet only has marks that are within reach. No command rubs off
-  one that still is, and a command that leaves a contradiction rubs off nothing.
-- A mark that you made or got as a hint is on the sheet whenever all the clues that you had then are
-  current, in whatever order they went and came back.
-- A mark that's rubbed off, or that a restore leaves off, waits on every clue that's withdrawn at that
-  moment. `restore` puts back only marks that wait on its clue: all of them if it leaves a contradiction,
-  and otherwise those that are within reach.
-- A hint gives a new mark by one rule from marks that are on the sheet, or if there's no such step, by
-  one supposition. Each step of a supposition is a rule, and uses only the sheet, the supposed tick and
-  the steps before it. The last one makes a clash.
-- While the clues have an answer, there's a hint whenever the sheet lacks a mark that's within reach,
-  and `mark` accepts exactly the marks that are. During a contradiction, neither changes the sheet.
-- `why` finds steps to any mark that's within reach, or during a contradiction, to any in the grid. Each
-  is a rule or a supposition, and uses only marks from the steps before it.
-- While the clues have an answer, if a cross's own tick leads from the grid to a clash, each of `why`'s
-  other steps is one of the grid's, so it supposes nothing else.
-
-Where the proofs stop
-- Every rule that the program has is proved right. That it has all the rules that NOTES.md describes
-  is only tested, and "the rules" and "within reach" above go by the ones that it has.
-- Reading lines and printing replies are only tested. So is that `hint`, `mark` and `why` call the
-  proved code, and that the last two give it the mark that you typed.
-- Nothing is proved about a panic, or about how long a reply takes.
-
-## What's checked as it runs
-- The new grid's crosses are compared with the old helper's after every change, and by `grid`.
-- The program panics if the C checker passes a clue that makes no sense, if the reasons that were
-  recorded for a clash don't lead to one again, or if a crowd that the search couldn't pair off turns
-  out to have enough choices.
+### Where the proofs stop
+- Every kind of plain step that the program takes is proved right. That it has all the kinds that NOTES.md
+  describes is only tested, and "plain steps" and "within reach" above go by the ones that it has.
+- Reading lines and printing replies are only tested. So is that `hint`, `mark` and `why` call the proved
+  code, and that the last two give it the mark that you typed.
+- Nothing is proved about a panic, or about how long a reply takes. The program checks a few things as it
+  runs, such as that the C checker's clues make sense, and panics if they don't hold.
 
 ## What's only tested
-- Everything that's printed. Random histories with 1 to 4 houses are read back as a user would read
-  them, and held to a fresh grid, a slow solver and brute force. That covers the lists of changes, the
-  blame, the order of the clues, the marks that are listed as rubbed off or back, the drawings and
-  their warnings, `--quiet`, the replies to `mark`, why a `restore` is refused, and the reason and marks
-  in each hint and `why`.
-- Which tick a hint supposes, which clash it shows, the order of its steps, and that it adds only one
-  mark to the sheet.
-- Which marks get `=`, and that a supposition or a `why` has no step that it doesn't need. Also that
-  when `why` supposes a cross's own tick, it comes last and has the steps that a hint would choose.
-- Whether `check` says one answer or more. The count is compared with brute force for up to 5 houses.
-  Its line about hints is compared with the slow solver for up to 4.
-- That replies come within a second with 6 houses, on one puzzle, and that a street of pairs of neighbors
-  takes under five seconds with 9 or 10.
-- That the search spots every crowd with too few choices, such as three people with two pets between
-  them, neighbors who can't be shared between the odd houses and the even ones, and pairs of neighbors
-  who don't fit the gaps in the street. Only its speed depends on those.
-- That the rules give every mark that the old helper's do.
-- All of the C code, reading lines, and the exit codes. The tests reach 4 by faking a wrong reply from
-  the old helper, since the real one has never disagreed.
+`stet test --scripts` runs the tests. They cover these things, which no proof does.
+
+- **All that's printed.** Random histories with up to 4 houses are read back as a user would read them, and
+  compared with a fresh grid, a slow solver and brute force.
+- **The choices in a reply.** These include which marks get `=`, which hint comes next, the order of its
+  steps, and that a hint or a `why` has no step that it doesn't need.
+- **What `check` says.** Its count of answers is compared with brute force for up to 5 houses, and its line
+  about hints with the slow solver for up to 4.
+- **Speed.** Scripts time one puzzle with 6 houses, and streets of neighbors with 9 or 10. Other tests check
+  that the search's shortcuts spot the dead ends that they're meant to.
+- **The old helper and the exit codes.** None of the C code is proved, and nor is it proved that the two
+  grids agree. They always have, so the tests reach exit code 4 by faking a wrong reply.
