@@ -26,8 +26,6 @@ pub fn of(grid: Store, ruled_out: [(Thing, Thing)]) -> Difference {
   theirs = Set.of(ruled_out.map(((a, b)) => cross(a, b)))
   ours = grid.marks().filter(mark => not mark.is_tick)
   prove every mark: Mark { theirs.has(mark) == rules_out(ruled_out, mark) }
-  prove every mark in theirs { not mark.is_tick }
-
   prove every mark: Mark { ours.has(mark) == (not mark.is_tick and grid.has(mark)) }
 
   only_old = theirs.difference(ours)

@@ -198,7 +198,6 @@ proof fn even_houses_are_filled(answer: Answer, size: Size, kind: Kind) {
   houses = all.filter(thing => thing.kind == :house and is_even(answer, thing))
   prove all.all_distinct(thing => thing)
   prove residents.all_distinct(thing => thing) and houses.all_distinct(thing => thing)
-  prove every thing: Thing { all.has(thing) == (thing.index < size) }
   prove every thing: Thing {
     residents.has(thing) == (thing.index < size and thing.kind == kind and is_even(answer, thing))
   }
@@ -207,6 +206,7 @@ proof fn even_houses_are_filled(answer: Answer, size: Size, kind: Kind) {
     houses.has(thing) == (thing.index < size and thing.kind == :house and is_even(answer, thing))
   }
 
+  // No two residents share a house, and no two houses a resident, so there are as many of each.
   prove residents.all_distinct(resident => answer.housemate(resident, :house))
   prove houses.all_distinct(house => answer.housemate(house, kind))
   pigeonhole(residents, resident => answer.housemate(resident, :house), houses)

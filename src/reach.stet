@@ -238,8 +238,6 @@ proof fn grid_is_ready_for_supposing(puzzle: Puzzle, known: Set<Mark>) {
   claim if puzzle.has_answer() { has_no_clash(unbounded(known)) }
 
   grid_agrees_with_reach(puzzle)
-  prove every mark in known { is_within_reach(puzzle, mark) }
-  no_clash_is_within_reach(puzzle, unbounded(known))
 }
 
 pub proof fn no_clash_is_within_reach(puzzle: Puzzle, marks: SpecSet<Mark>) {

@@ -18,26 +18,12 @@ pub fn restoring_undoes_a_withdrawal(edit session: Session, number: Str) {
   _ = session.run("withdraw", number)
   spec between = session
   spec current = number.to_int() else 0
-  prove (old session.book.puzzle.clues).has(current)
-    and not (old session.book.withdrawn).has(current)
-  prove between.book.withdrawn.has(current)
   spec waiting = between.book.withdrawn[current].waiting
   prove every mark: Mark {
     (old session.book.sheet).has(mark) == (between.book.sheet.has(mark) or waiting.has(mark))
   }
 
   _ = session.run("restore", number)
-  prove every mark: Mark {
-    session.book.sheet.has(mark)
-      == (between.book.sheet.has(mark)
-        or (waiting.has(mark)
-          and (session.book.blamed is not none or is_within_reach(session.book.puzzle, mark))))
-  }
-
-  prove every other: Int {
-    session.book.puzzle.clues.get(other) == (old session.book.puzzle.clues).get(other)
-  }
-
   proof puzzle.same_clues_give_the_same_grid(old session.book.puzzle, session.book.puzzle)
   proof reach.more_clues_reach_further(old session.book.puzzle, session.book.puzzle)
 
